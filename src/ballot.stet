@@ -1,5 +1,5 @@
 // Counting voices. A ballot has one place for each node, so nobody can be counted twice.
-import ./reading { Reading }
+import ./reading { Range, Reading }
 
 // A node's position in the cluster, counting from 0.
 pub type NodeId = Size
@@ -37,3 +37,7 @@ pub fn Ballot.cast(edit self, voter: NodeId, value: Reading) -> Bool {
 }
 
 pub fn Ballot.support(self, value: Reading) -> Size { @votes.count(vote => vote == value) }
+
+pub fn Ballot.support_within(self, range: Range) -> Size {
+  @votes.count(vote => vote is some(value) and range.has(value))
+}
