@@ -1,0 +1,57 @@
+// The rules that each node follows. A node takes in one message at a time, and returns the messages
+// that it should send to every node, itself included. It has no clock, and assumes nothing about
+// the order of messages or how often they arrive.
+import ./ballot { ClusterSize, NodeId }
+import ./plan { Plan }
+import ./reading { Reading }
+import ./round { Round, Topic }
+
+// Rounds count from 0.
+pub data Message { round: Size, topic: Topic, value: Reading }
+
+// A node takes part in all the rounds at once. So a message that's early isn't lost, and a node
+// that has moved on, or finished, still helps those that haven't.
+pub type Node {
+  pub readonly size: ClusterSize,
+  pub readonly reading: Reading,
+  pub readonly rounds: List<Round>,
+}
+  claim every round in @rounds { round.size == @size }
+
+pub fn Node.new(plan: Plan, reading: Reading) -> Node {
+  Node { size: plan.size, reading, rounds: List.filled(plan.rounds, Round(plan.size)) }
+}
+
+pub fn Node.first_message(self) -> Message { Message { round: 0, topic: :value, value: @reading } }
+
+// The node's value after this many rounds, or none if the last of them hasn't ended.
+pub fn Node.value_after(self, rounds: Size) -> Reading? {
+  if rounds == 0 { return @reading }
+  (try (try @rounds.get(rounds - 1)).outcome).middle()
+}
+
+pub fn Node.final_value(self) -> Reading? { @value_after(@rounds.size) }
+
+// `from` is the node at the other end of the wire, which a message can't lie about.
+pub fn Node.hear(edit self, from: NodeId, message: Message) -> List<Message> {
+  require from < @size
+
+  // A node never changes its final value.
+  claim if (old self).final_value() is some(value) { @final_value() == value }
+
+  Message { round, topic, value } = message
+
+  // Only a liar speaks of a round or a node that doesn't exist.
+  if round >= @rounds.size or not topic.exists_among(@size) { return [] }
+
+  had_ended = @rounds[round].outcome is not none
+  var replies = @rounds[round].hear(from, topic, value)
+    .map(reply => Message { round, topic: reply.0, value: reply.1 })
+
+  next = round + 1
+  if not had_ended and next < @rounds.size and @value_after(next) is some(middle) {
+    replies.push(Message { round: next, topic: :value, value: middle })
+  }
+
+  replies
+}
