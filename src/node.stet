@@ -32,6 +32,16 @@ pub fn Node.value_after(self, rounds: Size) -> Reading? {
 
 pub fn Node.final_value(self) -> Reading? { @value_after(@rounds.size) }
 
+pub fn Node.has_said(self, message: Message) -> Bool {
+  round = @rounds.get(message.round) else return false
+  match message.topic {
+    :value => @value_after(message.round) == message.value
+    :echo(origin) => origin < @size and round.checks[origin].echoed == message.value
+    :vouch(origin) => origin < @size and round.checks[origin].vouched == message.value
+    :estimate => round.estimate == message.value
+  }
+}
+
 // `from` is the node at the other end of the wire, which a message can't lie about.
 pub fn Node.hear(edit self, from: NodeId, message: Message) -> List<Message> {
   require from < @size

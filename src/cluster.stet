@@ -1,0 +1,67 @@
+// All the nodes together, seen by an observer who knows which of them are faulty. The nodes
+// themselves never know that.
+//
+// Whoever drives a cluster may deliver messages in any order, any number of times or never, and may
+// say anything at all in a faulty node's name.
+import ./ballot { NodeId, max_faulty }
+import ./node { Message, Node }
+import ./plan { Plan }
+import ./reading { Range, Reading }
+
+// The ways in which a cluster could start outside what the rules can promise anything for.
+pub type Refusal = too_many_faulty | wider_than_span
+
+pub type Cluster {
+  pub readonly plan: Plan,
+  pub readonly faulty: List<Bool>,
+  pub readonly nodes: List<Node>,  // A faulty node's is what it would do if it were honest.
+}
+  claim @nodes.size == @plan.size and @faulty.size == @plan.size
+  claim every node in @nodes { node.size == @plan.size and node.rounds.size == @plan.rounds }
+  claim 3 * @faulty.count(is_faulty => is_faulty) < @plan.size
+
+pub fn Cluster.new(plan: Plan, readings: [Reading], faulty: [Bool]) -> Cluster {
+  require readings.size == plan.size, faulty.size == plan.size
+
+  if faulty.count(is_faulty => is_faulty) > max_faulty(plan.size) { fail Refusal.too_many_faulty }
+  for a, high in readings {
+    for b, low in readings {
+      if not faulty[a] and not faulty[b] and high - low > plan.span { fail Refusal.wider_than_span }
+    }
+  }
+
+  Cluster { plan, faulty, nodes: readings.map(reading => Node(plan, reading)) }
+}
+
+// Returns the messages that `to` sends in reply.
+pub fn Cluster.deliver(edit self, from: NodeId, to: NodeId, message: Message) -> List<Message> {
+  require from < @plan.size, to < @plan.size
+
+  // This is all that's assumed of the network: it can't put words in an honest node's mouth.
+  require @faulty[from] or @nodes[from].has_said(message)
+
+  @nodes[to].hear(from, message)
+}
+
+// Returns none for a node that's faulty, or hasn't finished.
+pub fn Cluster.final_values(self) -> List<Reading?> {
+  List.filled_by(@nodes.size, id => if @faulty[id] { none } else { @nodes[id].final_value() })
+}
+
+pub fn Cluster.is_finished(self) -> Bool {
+  for id, node in @nodes {
+    if not @faulty[id] and node.final_value() is none { return false }
+  }
+
+  true
+}
+
+// The range of the honest nodes' values after this many rounds, among those that have got that far.
+pub fn Cluster.honest_range(self, rounds: Size) -> Range? {
+  var values = List<Reading>()
+  for id, node in @nodes {
+    if not @faulty[id] and node.value_after(rounds) is some(value) { values.push(value) }
+  }
+
+  Range { low: try values.min(), high: try values.max() }
+}
