@@ -30,7 +30,9 @@ pub fn Cluster.new(plan: Plan, readings: [Reading], faulty: [Bool]) -> Cluster {
     }
   }
 
-  Cluster { plan, faulty, nodes: readings.map(reading => Node(plan, reading)) }
+  var nodes = List<Node>()
+  for reading in readings { nodes.push(Node(plan, reading)) }
+  Cluster { plan, faulty, nodes }
 }
 
 // Returns the messages that `to` sends in reply.

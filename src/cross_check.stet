@@ -19,9 +19,16 @@ pub type CrossCheck {
   pub readonly confirmed: Reading? = none,
 }
   claim @echoes.votes.size == @size and @vouches.votes.size == @size
+
+  // The liars can't make a node vouch for a value, or confirm one, by themselves.
+  claim if @vouched is some(value) {
+    @echoes.support(value) >= quorum(@size) or @vouches.support(value) > max_faulty(@size)
+  }
   claim if @confirmed is some(value) { @vouches.support(value) > 2 * max_faulty(@size) }
 
 pub fn CrossCheck.new(size: ClusterSize) -> CrossCheck {
+  claim result.size == size
+
   CrossCheck { size, echoes: Ballot(size), vouches: Ballot(size) }
 }
 

@@ -42,12 +42,37 @@ pub fn Node.has_said(self, message: Message) -> Bool {
   }
 }
 
+// Whether the node counts this message as the voice of `from`.
+pub spec fn Node.has_heard(self, from: Int, message: Message) -> Bool {
+  message.round < @rounds.size
+    and @rounds[message.round].has_heard(from, message.topic, message.value)
+}
+
 // `from` is the node at the other end of the wire, which a message can't lie about.
 pub fn Node.hear(edit self, from: NodeId, message: Message) -> List<Message> {
   require from < @size
 
-  // A node never changes its final value.
+  claim @size == old @size and @reading == old @reading and @rounds.size == old @rounds.size
+
+  // A node never changes its final value, or takes back anything that it has said.
   claim if (old self).final_value() is some(value) { @final_value() == value }
+  claim every said: Message {
+    if (old self).has_said(said) { @has_said(said) }
+  }
+
+  // A message counts only as its sender's voice, and only in its own round and on its own topic.
+  claim every voice: Int, heard: Message {
+    if @has_heard(voice, heard) {
+      (old self).has_heard(voice, heard) or (voice == from and heard == message)
+    }
+  }
+
+  // A repeat, or a second message on the same topic, changes nothing and gets no reply.
+  claim every earlier: Reading {
+    if (old self).has_heard(from, Message { ..message, value: earlier }) {
+      self == old self and result.is_empty()
+    }
+  }
 
   Message { round, topic, value } = message
 

@@ -37,8 +37,28 @@ pub type Round {
   claim @checks.size == @size and @estimates.votes.size == @size
   claim every check in @checks { check.size == @size }
 
+  claim if @outcome is some(range) { is_backed(range, @checks, max_faulty(@size)) }
+  claim if @outcome is some(range) { @estimates.support_within(range) >= quorum(@size) }
+
+// Whether each end of the range has more confirmed values at or beyond it than there could be lies.
+pub spec fn is_backed(range: Range, checks: [CrossCheck], lies: Int) -> Bool {
+  checks.count(check => check.confirmed is some(value) and value <= range.low) > lies
+    and checks.count(check => check.confirmed is some(value) and value >= range.high) > lies
+}
+
 pub fn Round.new(size: ClusterSize) -> Round {
+  claim result.size == size
+
   Round { size, checks: List.filled(size, CrossCheck(size)), estimates: Ballot(size) }
+}
+
+pub spec fn Round.has_heard(self, from: Int, topic: Topic, value: Reading) -> Bool {
+  0 <= from < @size and match topic {
+    :value => @checks[from].echoed == value
+    :echo(origin) => origin < @size and @checks[origin].echoes.votes[from] == value
+    :vouch(origin) => origin < @size and @checks[origin].vouches.votes[from] == value
+    :estimate => @estimates.votes[from] == value
+  }
 }
 
 // Returns what the node should now tell everyone.
@@ -67,9 +87,19 @@ pub fn Round.hear(edit self, from: NodeId, topic: Topic, value: Reading) -> List
 
 // Returns none until a quorum of values have been confirmed.
 fn Round.trimmed_range(self) -> Range? {
+  claim if result is some(range) { is_backed(range, @checks, max_faulty(@size)) }
+
   confirmed = @checks.filter_map(check => check.confirmed)
   if confirmed.size < quorum(@size) { return none }
-  trim(confirmed, max_faulty(@size))
+  range = trim(confirmed, max_faulty(@size))
+  proof counts_confirmed(@checks, value => value <= range.low)
+  proof counts_confirmed(@checks, value => value >= range.high)
+  range
+}
+
+proof fn counts_confirmed(checks: [CrossCheck], passes: fn(Reading) -> Bool) {
+  claim checks.filter_map(check => check.confirmed).count(passes)
+    == checks.count(check => check.confirmed is some(value) and passes(value))
 }
 
 // Returns the estimate only when it's new.
