@@ -3,6 +3,8 @@
 //
 // Whoever drives a cluster may deliver messages in any order, any number of times or never, and may
 // say anything at all in a faulty node's name.
+part proofs/honest_range
+
 import ./ballot { NodeId, max_faulty }
 import ./node { Message, Node }
 import ./plan { Plan }
@@ -16,9 +18,11 @@ pub type Cluster {
   pub readonly faulty: List<Bool>,
   pub readonly nodes: List<Node>,  // A faulty node's is what it would do if it were honest.
 }
-  claim @nodes.size == @plan.size and @faulty.size == @plan.size
-  claim every node in @nodes { node.size == @plan.size and node.rounds.size == @plan.rounds }
+  claim follow_plan(@nodes, @plan) and @faulty.size == @plan.size
   claim 3 * @faulty.count(is_faulty => is_faulty) < @plan.size
+  claim hears_what_was_said(@nodes, @faulty) and vouches_truly(@nodes, @faulty)
+
+pub spec fn is_honest(faulty: [Bool], id: Int) -> Bool { 0 <= id < faulty.size and not faulty[id] }
 
 pub fn Cluster.new(plan: Plan, readings: [Reading], faulty: [Bool]) -> Cluster {
   require readings.size == plan.size, faulty.size == plan.size
@@ -42,11 +46,36 @@ pub fn Cluster.deliver(edit self, from: NodeId, to: NodeId, message: Message) ->
   // This is all that's assumed of the network: it can't put words in an honest node's mouth.
   require @faulty[from] or @nodes[from].has_said(message)
 
-  @nodes[to].hear(from, message)
+  spec before = @nodes
+  replies = @nodes[to].hear(from, message)
+  prove hears_what_was_said(@nodes, @faulty)
+  proof still_vouches_truly(before, @nodes, @faulty, @plan)
+  replies
 }
 
 // Returns none for a node that's faulty, or hasn't finished.
 pub fn Cluster.final_values(self) -> List<Reading?> {
+  claim result.size == @nodes.size
+  claim every id, final in result {
+    final == if @faulty[id] { none } else { @nodes[id].final_value() }
+  }
+
+  // Each is within the range of the honest starting readings.
+  claim every final in result {
+    if final is some(value) {
+      (any id, node in @nodes { not @faulty[id] and node.reading <= value })
+        and (any id, node in @nodes { not @faulty[id] and node.reading >= value })
+    }
+  }
+
+  prove every id, node in @nodes {
+    if not @faulty[id] and node.final_value() is some(value) {
+      is_in_honest_range(@nodes, @faulty, value)
+    }
+  } by {
+    stays_in_honest_range(self, id, @plan.rounds)
+  }
+
   List.filled_by(@nodes.size, id => if @faulty[id] { none } else { @nodes[id].final_value() })
 }
 
