@@ -3,12 +3,12 @@
 //
 // Whoever drives a cluster may deliver messages in any order, any number of times or never, and may
 // say anything at all in a faulty node's name.
-part proofs/honest_range
+part proofs/honest_range, proofs/agreement
 
 import ./ballot { NodeId, max_faulty }
 import ./node { Message, Node }
-import ./plan { Plan }
-import ./reading { Range, Reading }
+import ./plan { Plan, halved }
+import ./reading { Amount, Range, Reading }
 
 // The ways in which a cluster could start outside what the rules can promise anything for.
 pub type Refusal = too_many_faulty | wider_than_span
@@ -20,12 +20,23 @@ pub type Cluster {
 }
   claim follow_plan(@nodes, @plan) and @faulty.size == @plan.size
   claim 3 * @faulty.count(is_faulty => is_faulty) < @plan.size
+  claim start_within(@nodes, @faulty, @plan.span)
   claim hears_what_was_said(@nodes, @faulty) and vouches_truly(@nodes, @faulty)
 
 pub spec fn is_honest(faulty: [Bool], id: Int) -> Bool { 0 <= id < faulty.size and not faulty[id] }
 
 pub fn Cluster.new(plan: Plan, readings: [Reading], faulty: [Bool]) -> Cluster {
   require readings.size == plan.size, faulty.size == plan.size
+  claim if succeeds { result.plan == plan and result.faulty == faulty }
+  claim if succeeds {
+    every id, node in result.nodes { node.reading == readings[id] }
+  }
+
+  claim succeeds
+    == (3 * faulty.count(is_faulty => is_faulty) < plan.size
+      and every a in 0..plan.size, b in 0..plan.size {
+        faulty[a] or faulty[b] or readings[a] - readings[b] <= plan.span
+      })
 
   if faulty.count(is_faulty => is_faulty) > max_faulty(plan.size) { fail Refusal.too_many_faulty }
   for a, high in readings {
@@ -45,6 +56,9 @@ pub fn Cluster.deliver(edit self, from: NodeId, to: NodeId, message: Message) ->
 
   // This is all that's assumed of the network: it can't put words in an honest node's mouth.
   require @faulty[from] or @nodes[from].has_said(message)
+
+  claim @plan == old @plan and @faulty == old @faulty
+  claim every id, node in @nodes { node.reading == (old @nodes)[id].reading }
 
   spec before = @nodes
   replies = @nodes[to].hear(from, message)
@@ -68,6 +82,12 @@ pub fn Cluster.final_values(self) -> List<Reading?> {
     }
   }
 
+  // Any two are within the tolerance of each other.
+  claim every first in result, second in result {
+    if first is some(a) and second is some(b) { a - b <= @plan.tolerance }
+  }
+
+  proof gap_is_halved(self, @plan.rounds)
   prove every id, node in @nodes {
     if not @faulty[id] and node.final_value() is some(value) {
       is_in_honest_range(@nodes, @faulty, value)

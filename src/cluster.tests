@@ -1,5 +1,5 @@
 import random
-import ./reading { Amount, max_reading }
+import ./reading { max_reading }
 
 expect Cluster(Plan(3, 14, 1), [7, 7, 7], [false, true, false]) fails Refusal.too_many_faulty
 expect Cluster(Plan(2, 1, 1), [7, 8.000001], [false, false]) fails Refusal.wider_than_span
