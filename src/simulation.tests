@@ -1,0 +1,85 @@
+import ./network { Percent }
+
+const rough = Conditions { loss: 30, repeat: 20, max_delay: 5 }
+
+fn simulated(sensors: [Sensor], conditions: Conditions, seed: u64 = 1) -> Simulation {
+  var simulation = Simulation(Plan(sensors.size, 14, 0.5), sensors, conditions, seed)
+  simulation.run(deadline: 100_000)
+  simulation
+}
+
+fn honest(readings: [Reading]) -> List<Sensor> { readings.map(reading => Sensor { reading }) }
+
+// The spec's three promises, checked from the sensors and the final values alone.
+fn expect_agreement(sensors: [Sensor], finals: [Reading?]) {
+  readings = sensors.filter(sensor => sensor.fault is none).map(sensor => sensor.reading)
+  values = finals.filter_map(final => final)
+  expect values.size == readings.size
+  for value in values {
+    expect readings.any(reading => reading <= value) and readings.any(reading => reading >= value)
+    expect values.all(other => value - other <= 0.5)
+  }
+}
+
+test "a lone node has its value at once" {
+  simulation = simulated(honest([7.2]), rough)
+  expect simulation.cluster.final_values() == [7.2]
+  expect simulation.stations[0].finished_at == 0
+}
+
+test "three nodes outlast a dead one" {
+  sensors = honest([7, 7.1, 8]) + [Sensor { reading: 0, fault: :dead }]
+  expect simulated(sensors, rough).cluster.final_values() == [7.1, 7.1, 7.1, none]
+}
+
+test "a node that crashes hears nothing more" {
+  simulation = simulated(honest([7, 7.1, 8]) + [Sensor { reading: 0, fault: :crash }], rough)
+  expect simulation.cluster.is_finished()
+  expect simulation.stations[3].crashes_at is some(tick) and 1 <= tick <= 20
+  expect simulation.stations[3].finished_at is none
+}
+
+test "the same seed gives the same run, and another gives another" {
+  sensors = honest([1, 5, 9, 13])
+  traffic = simulated(sensors, rough, seed: 1).network.traffic
+  expect simulated(sensors, rough, seed: 1).network.traffic == traffic
+  expect simulated(sensors, rough, seed: 2).network.traffic != traffic
+}
+
+test "nodes finish though 99 packets in 100 are lost" {
+  sensors = honest([1, 5, 9, 13])
+  expect_agreement(sensors, simulated(sensors, Conditions { loss: 99 }).cluster.final_values())
+}
+
+test "nobody makes up a value if nothing gets through" {
+  simulation = simulated(honest([7, 7, 7, 7]), Conditions { loss: 100 })
+  expect simulation.now == 100_000
+  expect simulation.cluster.final_values() == [none, none, none, none]
+}
+
+type Ph = Reading where 0 <= it <= 14
+type ShortDelay = Int where 1 <= it <= 8
+type Loss = Int where 0 <= it <= 80
+
+test "honest nodes agree, with any faults and on any network" (
+  readings: [Ph; 7],
+  faults: [(Fault, Reading); 3],
+  honest_count: u8,
+  loss: Loss,
+  repeat: Percent,
+  max_delay: ShortDelay,
+  seed: u64,
+) {
+  // There are one to seven honest nodes, and as many faulty ones as they can bear.
+  var sensors = List<Sensor>()
+  for reading in readings[..1 + honest_count % 7] { sensors.push(Sensor { reading }) }
+  for (fault, reading) in faults[..(sensors.size - 1) / 2] {
+    sensors.push(Sensor { reading, fault })
+  }
+
+  var rng = random.new(seed)
+  rng.shuffle(edit sensors)
+
+  simulation = simulated(sensors, Conditions { loss, repeat, max_delay }, seed)
+  expect_agreement(sensors, simulation.cluster.final_values())
+}
