@@ -26,6 +26,7 @@ pub type Simulation {
   pub readonly stations: List<Station>,
   pub readonly network: Network,
   pub readonly now: Int = 0,
+  fault_rng: random.Rng,
 }
 
 pub fn Simulation.new(
@@ -56,6 +57,7 @@ pub fn Simulation.new(
     cluster,
     stations,
     network: Network(conditions, random.stream(seed, 0)),
+    fault_rng: rng,
   }
 
   for id in 0..plan.size {
@@ -71,6 +73,7 @@ fn crash_time(fault: Fault?, conditions: Conditions, edit rng: random.Rng) -> In
   match try fault {
     :dead => 0
     :crash => rng.between(1, 4 * conditions.max_delay)
+    :stuck | :two_faced | :parrot | :babble => none
   }
 }
 
@@ -112,11 +115,18 @@ fn Simulation.receive(edit self, envelope: Envelope) {
 
 // Queues a message for each peer. The sender hears it at once, and may have more to say.
 fn Simulation.broadcast(edit self, from: NodeId, first: Message) {
+  Sensor { reading, fault } = @stations[from].sensor
   var unsent = Deque<Message>()
   unsent.push_back(first)
   while unsent.pop_front() is some(message) {
     for to, edit link in @stations[from].links {
-      if to != from { link.queue(message) }
+      if to == from { continue }
+      if fault is some(liar) {
+        lies = liar.distort(message, reading, to, @cluster.plan.size, edit @fault_rng)
+        for lie in lies { link.queue(lie) }
+      } else {
+        link.queue(message)
+      }
     }
 
     for reply in @cluster.deliver(from, from, message) { unsent.push_back(reply) }

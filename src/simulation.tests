@@ -1,4 +1,5 @@
 import ./network { Percent }
+import ./reading { max_reading }
 
 const rough = Conditions { loss: 30, repeat: 20, max_delay: 5 }
 
@@ -37,6 +38,23 @@ test "a node that crashes hears nothing more" {
   expect simulation.cluster.is_finished()
   expect simulation.stations[3].crashes_at is some(tick) and 1 <= tick <= 20
   expect simulation.stations[3].finished_at is none
+}
+
+test "liars who are all alike can't drag the honest nodes to either side" {
+  fault = each(Fault.all)
+  liar = Sensor { reading: each(-max_reading, max_reading), fault }
+  sensors = [liar] + honest([0, 14, 0, 14, 7]) + [liar]
+  expect_agreement(sensors, simulated(sensors, rough, seed: u64(each(0..5))).cluster.final_values())
+}
+
+test "honest nodes that read the same keep that very reading" {
+  sensors = honest([7.3, 7.3, 7.3]) + [Sensor { reading: 7.4, fault: each(Fault.all) }]
+  expect simulated(sensors, rough).cluster.final_values() == [7.3, 7.3, 7.3, none]
+}
+
+test "a stuck node's reading does reach the others" {
+  sensors = honest([1, 2, 3]) + [Sensor { reading: 900, fault: :stuck }]
+  expect simulated(sensors, Conditions {}).cluster.nodes[0].rounds[1].checks[3].echoed == 900
 }
 
 test "the same seed gives the same run, and another gives another" {
