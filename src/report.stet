@@ -1,0 +1,80 @@
+// Describes a simulation for the engineer who ran it.
+import unicode
+import ./ballot { max_faulty }
+import ./cluster { Cluster }
+import ./reading { Amount, Range, Reading }
+import ./simulation { Simulation, Station }
+
+pub fn report(simulation: Simulation) -> Text {
+  [heading(simulation), progress(simulation.cluster), nodes(simulation), verdict(simulation)].join(
+    "\n"
+  )
+}
+
+pub fn shown(amount: Amount) -> Text { amount.text().without_trailing_zeros() }
+
+fn heading(simulation: Simulation) -> Text {
+  Cluster { plan, faulty, .. } = simulation.cluster
+  "{plan.size.with_noun("node", "nodes")}, with {faulty.count(is_faulty => is_faulty)} faulty. "
+    + "The rules bear up to {max_faulty(plan.size)}, and run "
+    + "{plan.rounds.with_noun("round", "rounds")}.\n"
+}
+
+// Shows the honest values after each round. Rounds in a row that end alike share a line.
+fn progress(cluster: Cluster) -> Text {
+  var rows: List<List<Text>> = [["round", "lowest", "highest", "gap"]]
+  var first = 0
+  for last in 0..=cluster.plan.rounds {
+    range = cluster.honest_range(last)
+    if 0 < last < cluster.plan.rounds and cluster.honest_range(last + 1) == range { continue }
+    label = if last == 0 { "start" } else if first == last { "{last}" } else { "{first}-{last}" }
+    if range is some(ended) {
+      rows.push([label, shown(ended.low), shown(ended.high), shown(ended.width())])
+    }
+
+    first = last + 1
+  }
+
+  unicode.format_table(rows, [])
+}
+
+fn nodes(simulation: Simulation) -> Text {
+  var rows: List<List<Text>> = [["node", "reading", "final", "status"]]
+  for id, final in simulation.cluster.final_values() {
+    station = simulation.stations[id]
+    rows.push([
+      "{id + 1}",
+      shown(station.sensor.reading),
+      if final is some(value) { shown(value) } else { "-" },
+      status(station, simulation.now),
+    ])
+  }
+
+  unicode.format_table(rows, [])
+}
+
+fn status(station: Station, now: Int) -> Text {
+  match (station.sensor.fault, station.crashes_at, station.finished_at) {
+    (some(:crash), some(tick), _) if tick <= now => "faulty: crashed at tick {tick}"
+    (some(fault), _, _) => "faulty: {fault.word}"
+    (none, _, some(tick)) => "finished at tick {tick}"
+    (none, _, none) => "unfinished"
+  }
+}
+
+fn verdict(simulation: Simulation) -> Text {
+  traffic = simulation.network.traffic
+  network = "{simulation.now.with_noun("tick", "ticks")}, "
+    + "{traffic.sent.with_noun("packet", "packets")}: "
+    + "{traffic.lost.with_commas()} lost, {traffic.repeated.with_commas()} repeated.\n"
+
+  cluster = simulation.cluster
+  if not cluster.is_finished() {
+    return "{network}No agreement by the deadline. Do not dose.\n"
+  }
+
+  finals = cluster.honest_range(cluster.plan.rounds) else panic("most nodes are honest")
+  if finals.low == finals.high { return "{network}Agreed on {shown(finals.low)}.\n" }
+  "{network}Agreed on {shown(finals.low)} to {shown(finals.high)}, "
+    + "within the tolerance of {shown(cluster.plan.tolerance)}.\n"
+}

@@ -1,0 +1,54 @@
+import ./network { Conditions }
+import ./plan { Plan }
+import ./simulation { Sensor }
+
+const sensors: List<Sensor> = [
+  Sensor { reading: 7 },
+  Sensor { reading: 7.25 },
+  Sensor { reading: 0, fault: :dead },
+  Sensor { reading: 8 },
+]
+
+test "a run that ends in agreement" {
+  var simulation = Simulation(Plan(4, 8, 1), sensors, Conditions {}, 1)
+  simulation.run(deadline: none)
+  expect report(simulation) == """
+    4 nodes, with 1 faulty. The rules bear up to 1, and run 3 rounds.
+
+    round  lowest  highest  gap
+    start  7       8        1
+    1-3    7.25    7.25     0
+
+    node  reading  final  status
+    1     7        7.25   finished at tick 12
+    2     7.25     7.25   finished at tick 12
+    3     0        -      faulty: dead
+    4     8        7.25   finished at tick 12
+
+    12 ticks, 102 packets: 0 lost, 0 repeated.
+    Agreed on 7.25.
+
+    """
+}
+
+test "a run that's cut short shows its progress, but no final value" {
+  var simulation = Simulation(Plan(4, 8, 1), sensors, Conditions {}, 1)
+  simulation.run(deadline: 5)
+  expect report(simulation) == """
+    4 nodes, with 1 faulty. The rules bear up to 1, and run 3 rounds.
+
+    round  lowest  highest  gap
+    start  7       8        1
+    1      7.25    7.25     0
+
+    node  reading  final  status
+    1     7        -      unfinished
+    2     7.25     -      unfinished
+    3     0        -      faulty: dead
+    4     8        -      unfinished
+
+    5 ticks, 45 packets: 0 lost, 0 repeated.
+    No agreement by the deadline. Do not dose.
+
+    """
+}
