@@ -73,3 +73,43 @@ test "honest nodes finish in range and in tolerance, whatever the order and the 
     expect honest.all(other => finals[other] is some(theirs) and value - theirs <= 1)
   }
 }
+
+// The worst order for four nodes. Nodes 0 and 1 end each round without node 3's value, while node 2
+// is kept waiting until it has it.
+fn lateness(delivery: Delivery) -> Int {
+  match delivery.message.topic {
+    :vouch(3) if delivery.to < 2 => 2
+    :estimate if delivery.to == 2 => 1
+    else => 0
+  }
+}
+
+test "an adversary can hold the gap to a halving, so every round is needed" {
+  var cluster = Cluster(Plan(4, 8, 1), [0, 0, 8, 8], [false, false, false, true])
+  var waiting = List<Delivery>()
+  for from, node in cluster.nodes {
+    for to in 0..4 {
+      waiting.push(Delivery { from, to, message: node.first_message() })
+    }
+  }
+
+  while waiting.find_min_by(delivery => lateness(delivery)) is some(at) {
+    Delivery { from, to, message } = waiting.remove(at)
+
+    // The liar pulls node 2 up with its value, and agrees with the others in its estimate.
+    told = match message.topic {
+      :value if from == 3 => Message { ..message, value: 900 }
+      :estimate if from == 3 => Message { ..message, value: 0 }
+      else => message
+    }
+
+    for reply in cluster.deliver(from, to, told) {
+      for peer in 0..4 {
+        waiting.push(Delivery { from: to, to: peer, message: reply })
+      }
+    }
+  }
+
+  expect [0, 1, 2, 3].map(rounds => cluster.nodes[2].value_after(rounds)) == [8, 4, 2, 1]
+  expect cluster.final_values() == [0, 0, 1, none]
+}
