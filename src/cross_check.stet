@@ -26,6 +26,16 @@ pub type CrossCheck {
   }
   claim if @confirmed is some(value) { @vouches.support(value) > 2 * max_faulty(@size) }
 
+  // A node never holds back once it has heard enough.
+  claim every value: Reading {
+    if @echoes.support(value) >= quorum(@size) or @vouches.support(value) > max_faulty(@size) {
+      @vouched is not none
+    }
+  }
+  claim every value: Reading {
+    if @vouches.support(value) > 2 * max_faulty(@size) { @confirmed is not none }
+  }
+
 pub fn CrossCheck.new(size: ClusterSize) -> CrossCheck {
   claim result.size == size
 

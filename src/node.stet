@@ -34,12 +34,8 @@ pub fn Node.final_value(self) -> Reading? { @value_after(@rounds.size) }
 
 pub fn Node.has_said(self, message: Message) -> Bool {
   round = @rounds.get(message.round) else return false
-  match message.topic {
-    :value => @value_after(message.round) == message.value
-    :echo(origin) => origin < @size and round.checks[origin].echoed == message.value
-    :vouch(origin) => origin < @size and round.checks[origin].vouched == message.value
-    :estimate => round.estimate == message.value
-  }
+  if message.topic is :value { return @value_after(message.round) == message.value }
+  round.has_replied(message.topic, message.value)
 }
 
 // Whether the node counts this message as the voice of `from`.
@@ -67,6 +63,22 @@ pub fn Node.hear(edit self, from: NodeId, message: Message) -> List<Message> {
     }
   }
 
+  // The first message from a peer on a topic does count, and a voice that's counted stays counted.
+  claim if message.round < @rounds.size and message.topic.exists_among(@size) {
+    @has_heard(from, message) or any earlier: Reading {
+      (old self).has_heard(from, Message { ..message, value: earlier })
+    }
+  }
+
+  claim every voice: Int, heard: Message {
+    if (old self).has_heard(voice, heard) { @has_heard(voice, heard) }
+  }
+
+  // The replies are just what the node has newly said, so none is left unsent.
+  claim every said: Message {
+    result.has(said) == (@has_said(said) and not (old self).has_said(said))
+  }
+
   // A repeat, or a second message on the same topic, changes nothing and gets no reply.
   claim every earlier: Reading {
     if (old self).has_heard(from, Message { ..message, value: earlier }) {
@@ -80,8 +92,11 @@ pub fn Node.hear(edit self, from: NodeId, message: Message) -> List<Message> {
   if round >= @rounds.size or not topic.exists_among(@size) { return [] }
 
   had_ended = @rounds[round].outcome is not none
-  var replies = @rounds[round].hear(from, topic, value)
-    .map(reply => Message { round, topic: reply.0, value: reply.1 })
+  answers = @rounds[round].hear(from, topic, value)
+  var replies = answers.map(answer => Message { round, topic: answer.0, value: answer.1 })
+  prove every said: Message {
+    replies.has(said) == (said.round == round and answers.has((said.topic, said.value)))
+  }
 
   next = round + 1
   if not had_ended and next < @rounds.size and @value_after(next) is some(middle) {

@@ -31,19 +31,46 @@ pub type Round {
   pub readonly size: ClusterSize,
   pub readonly checks: List<CrossCheck>,  // There's one for each origin.
   pub readonly estimates: Ballot,
+  pub readonly trimmed: Range? = none,  // It's none until a quorum of values are confirmed.
   pub readonly estimate: Reading? = none,
   pub readonly outcome: Range? = none,  // The trimmed range that the round ended with.
 }
   claim @checks.size == @size and @estimates.votes.size == @size
   claim every check in @checks { check.size == @size }
 
-  claim if @outcome is some(range) { is_backed(range, @checks, max_faulty(@size)) }
+  claim is_trimmed_range(@trimmed, @checks, @size)
+
+  // What a node goes on with is backed by enough confirmed values, and by a quorum of estimates.
+  claim if @estimate is some(value) { survives_trim(value, value, @checks, @size) }
+  claim if @outcome is some(range) { survives_trim(range.low, range.high, @checks, @size) }
   claim if @outcome is some(range) { @estimates.support_within(range) >= quorum(@size) }
 
-// Whether each end of the range has more confirmed values at or beyond it than there could be lies.
-pub spec fn is_backed(range: Range, checks: [CrossCheck], lies: Int) -> Bool {
-  checks.count(check => check.confirmed is some(value) and value <= range.low) > lies
-    and checks.count(check => check.confirmed is some(value) and value >= range.high) > lies
+  // A node never holds back once it has heard enough.
+  claim if @trimmed is some(range) {
+    @estimate is not none
+      and (@outcome is not none or @estimates.support_within(range) < quorum(@size))
+  }
+
+pub spec fn count_confirmed(checks: [CrossCheck], passes: fn(Reading) -> Bool) -> Int {
+  checks.count(check => check.confirmed is some(value) and passes(value))
+}
+
+// Whether each end has more confirmed values at or beyond it than there could be lies.
+pub spec fn survives_trim(
+  low: Reading,
+  high: Reading,
+  checks: [CrossCheck],
+  size: ClusterSize,
+) -> Bool {
+  count_confirmed(checks, value => value <= low) > max_faulty(size)
+    and count_confirmed(checks, value => value >= high) > max_faulty(size)
+}
+
+pub spec fn is_trimmed_range(trimmed: Range?, checks: [CrossCheck], size: ClusterSize) -> Bool {
+  range = trimmed else return count_confirmed(checks, _ => true) < quorum(size)
+  survives_trim(range.low, range.high, checks, size)
+    and count_confirmed(checks, value => value < range.low) <= max_faulty(size)
+    and count_confirmed(checks, value => value > range.high) <= max_faulty(size)
 }
 
 pub fn Round.new(size: ClusterSize) -> Round {
@@ -61,56 +88,84 @@ pub spec fn Round.has_heard(self, from: Int, topic: Topic, value: Reading) -> Bo
   }
 }
 
+// A node's value isn't said here, since it comes from the round before.
+pub fn Round.has_replied(self, topic: Topic, value: Reading) -> Bool {
+  match topic {
+    :value => false
+    :echo(origin) => origin < @size and @checks[origin].echoed == value
+    :vouch(origin) => origin < @size and @checks[origin].vouched == value
+    :estimate => @estimate == value
+  }
+}
+
 // Returns what the node should now tell everyone.
 pub fn Round.hear(edit self, from: NodeId, topic: Topic, value: Reading) -> List<(Topic, Reading)> {
   require from < @size, topic.exists_among(@size)
+  claim @size == old @size
+  claim if old @outcome is some(range) { @outcome == range }
+  claim @has_heard(from, topic, value)
+    or any earlier: Reading { (old self).has_heard(from, topic, earlier) }
+  claim every subject: Topic, said: Reading {
+    @has_replied(subject, said)
+      == ((old self).has_replied(subject, said) or result.has((subject, said)))
+  }
+
+  claim every reply in result { not (old self).has_replied(reply.0, reply.1) }
+  claim every voice: Int, subject: Topic, heard: Reading {
+    if (old self).has_heard(voice, subject, heard) { @has_heard(voice, subject, heard) }
+  }
+
+  claim every voice: Int, subject: Topic, heard: Reading {
+    if @has_heard(voice, subject, heard) {
+      (old self).has_heard(voice, subject, heard)
+        or (voice == from and subject == topic and heard == value)
+    }
+  }
 
   var replies = List<(Topic, Reading)>()
   match topic {
-    :value => if @checks[from].hear_origin(value) { replies.push((:echo(from), value)) }
+    :value => {
+      if @checks[from].hear_origin(value) { replies.push((:echo(from), value)) }
+      return replies
+    }
     :echo(origin) => {
       if @checks[origin].hear_echo(from, value) { replies.push((:vouch(origin), value)) }
+      return replies
     }
     :vouch(origin) => {
       was_confirmed = @checks[origin].confirmed is not none
       if @checks[origin].hear_vouch(from, value) { replies.push((:vouch(origin), value)) }
-      if not was_confirmed and @checks[origin].confirmed is not none {
-        if @make_estimate() is some(estimate) { replies.push((:estimate, estimate)) }
-        @try_to_end()
-      }
+      if was_confirmed or @checks[origin].confirmed is none { return replies }
+      @trimmed = trim_confirmed(@checks, @size)
     }
-    :estimate => if @estimates.cast(from, value) { @try_to_end() }
+    :estimate => if not @estimates.cast(from, value) { return replies }
   }
 
+  // There's a new confirmed value or a new estimate, so the round may be able to move on.
+  range = @trimmed else return replies
+  if @estimate is none {
+    @estimate = range.middle()
+    replies.push((:estimate, range.middle()))
+  }
+
+  if @outcome is none and @estimates.support_within(range) >= quorum(@size) { @outcome = range }
   replies
 }
 
-// Returns none until a quorum of values have been confirmed.
-fn Round.trimmed_range(self) -> Range? {
-  claim if result is some(range) { is_backed(range, @checks, max_faulty(@size)) }
+fn trim_confirmed(checks: [CrossCheck], size: ClusterSize) -> Range? {
+  claim is_trimmed_range(result, checks, size)
 
-  confirmed = @checks.filter_map(check => check.confirmed)
-  if confirmed.size < quorum(@size) { return none }
-  range = trim(confirmed, max_faulty(@size))
-  proof counts_confirmed(@checks, value => value <= range.low)
-  proof counts_confirmed(@checks, value => value >= range.high)
+  confirmed = checks.filter_map(check => check.confirmed)
+  proof counts_agree(checks, _ => true)
+  if confirmed.size < quorum(size) { return none }
+  range = trim(confirmed, max_faulty(size))
+  proof counts_agree(checks, value => value <= range.low)
+  proof counts_agree(checks, value => value >= range.high)
+  proof counts_agree(checks, value => value < range.low)
+  proof counts_agree(checks, value => value > range.high)
   range
 }
 
-proof fn counts_confirmed(checks: [CrossCheck], passes: fn(Reading) -> Bool) {
-  claim checks.filter_map(check => check.confirmed).count(passes)
-    == checks.count(check => check.confirmed is some(value) and passes(value))
-}
-
-// Returns the estimate only when it's new.
-fn Round.make_estimate(edit self) -> Reading? {
-  if @estimate is not none { return none }
-  @estimate = (try @trimmed_range()).middle()
-  @estimate
-}
-
-fn Round.try_to_end(edit self) {
-  if @outcome is not none { return }
-  range = @trimmed_range() else return
-  if @estimates.support_within(range) >= quorum(@size) { @outcome = range }
+proof fn counts_agree(checks: [CrossCheck], passes: fn(Reading) -> Bool) {
+  claim checks.filter_map(check => check.confirmed).count(passes) == count_confirmed(checks, passes)
 }
