@@ -3,9 +3,9 @@
 //
 // Whoever drives a cluster may deliver messages in any order, any number of times or never, and may
 // say anything at all in a faulty node's name.
-part proofs/honest_range, proofs/agreement
+part proofs/counting, proofs/vouching, proofs/honest_range, proofs/agreement
 
-import ./ballot { NodeId, max_faulty }
+import ./ballot { NodeId, max_faulty, quorum }
 import ./node { Message, Node }
 import ./plan { Plan, halved }
 import ./reading { Amount, Range, Reading }
@@ -21,7 +21,7 @@ pub type Cluster {
   claim follow_plan(@nodes, @plan) and @faulty.size == @plan.size
   claim 3 * @faulty.count(is_faulty => is_faulty) < @plan.size
   claim start_within(@nodes, @faulty, @plan.span)
-  claim hears_what_was_said(@nodes, @faulty) and vouches_truly(@nodes, @faulty)
+  claim hears_what_was_said(@nodes, @faulty) and vouches_rest_on_echoes(@nodes, @faulty)
 
 pub spec fn is_honest(faulty: [Bool], id: Int) -> Bool { 0 <= id < faulty.size and not faulty[id] }
 
@@ -63,7 +63,7 @@ pub fn Cluster.deliver(edit self, from: NodeId, to: NodeId, message: Message) ->
   spec before = @nodes
   replies = @nodes[to].hear(from, message)
   prove hears_what_was_said(@nodes, @faulty)
-  proof still_vouches_truly(before, @nodes, @faulty, @plan)
+  proof still_rest_on_echoes(before, @nodes, @faulty, @plan)
   replies
 }
 

@@ -19,26 +19,6 @@ spec fn are_within(cluster: Cluster, rounds: Size, gap: Int) -> Bool {
   }
 }
 
-// Finds an honest node that's in both of two quorums.
-spec fn honest_in_both<T: Exact>(
-  first: [T],
-  second: [T],
-  faulty: [Bool],
-  in_first: fn(T) -> Bool,
-  in_second: fn(T) -> Bool,
-) -> Int {
-  require first.size == faulty.size, second.size == faulty.size
-  claim if first.count(in_first) + second.count(in_second)
-      > faulty.size + faulty.count(is_faulty => is_faulty) {
-    is_honest(faulty, result) and in_first(first[result]) and in_second(second[result])
-  }
-
-  if faulty.size == 0 { return 0 }
-  last = faulty.size - 1
-  if not faulty[last] and in_first(first[last]) and in_second(second[last]) { return last }
-  honest_in_both(first[..last], second[..last], faulty[..last], in_first, in_second)
-}
-
 // Some honest node's estimate is in both of the ranges that two nodes end a round with.
 proof fn outcomes_overlap(
   cluster: Cluster,
