@@ -3,12 +3,14 @@
 //
 // Whoever drives a cluster may deliver messages in any order, any number of times or never, and may
 // say anything at all in a faulty node's name.
-part proofs/counting, proofs/vouching, proofs/honest_range, proofs/agreement
+part proofs/counting, proofs/vouching, proofs/honest_range, proofs/agreement, proofs/finishing
 
 import ./ballot { NodeId, max_faulty, quorum }
+import ./cross_check { CrossCheck }
 import ./node { Message, Node }
 import ./plan { Plan, halved }
 import ./reading { Amount, Range, Reading }
+import ./round { count_confirmed, survives_trim }
 
 // The ways in which a cluster could start outside what the rules can promise anything for.
 pub type Refusal = too_many_faulty | wider_than_span
@@ -24,6 +26,17 @@ pub type Cluster {
   claim hears_what_was_said(@nodes, @faulty) and vouches_rest_on_echoes(@nodes, @faulty)
 
 pub spec fn is_honest(faulty: [Bool], id: Int) -> Bool { 0 <= id < faulty.size and not faulty[id] }
+
+// Whether all that the honest nodes have said has got through to every honest node.
+pub spec fn Cluster.is_caught_up(self) -> Bool {
+  every listener in 0..@nodes.size, speaker in 0..@nodes.size, message: Message {
+    if is_honest(@faulty, listener)
+        and is_honest(@faulty, speaker)
+        and @nodes[speaker].has_said(message) {
+      @nodes[listener].has_heard(speaker, message)
+    }
+  }
+}
 
 pub fn Cluster.new(plan: Plan, readings: [Reading], faulty: [Bool]) -> Cluster {
   require readings.size == plan.size, faulty.size == plan.size
@@ -59,6 +72,9 @@ pub fn Cluster.deliver(edit self, from: NodeId, to: NodeId, message: Message) ->
 
   claim @plan == old @plan and @faulty == old @faulty
   claim every id, node in @nodes { node.reading == (old @nodes)[id].reading }
+
+  // An honest node's message always counts, however late it is.
+  claim @faulty[from] or @nodes[to].has_heard(from, message)
 
   spec before = @nodes
   replies = @nodes[to].hear(from, message)
@@ -100,6 +116,16 @@ pub fn Cluster.final_values(self) -> List<Reading?> {
 }
 
 pub fn Cluster.is_finished(self) -> Bool {
+  claim result == every id, node in @nodes { @faulty[id] or node.final_value() is not none }
+
+  // The honest nodes finish once their messages get through, whatever the others have or haven't
+  // said.
+  claim if @is_caught_up() { result }
+
+  prove if @is_caught_up() { all_have_values(self, @plan.rounds) } by {
+    gets_through(self, @plan.rounds)
+  }
+
   for id, node in @nodes {
     if not @faulty[id] and node.final_value() is none { return false }
   }

@@ -34,15 +34,50 @@ spec fn honest_in_both<T: Exact>(
   honest_in_both(first[..last], second[..last], faulty[..last], in_first, in_second)
 }
 
-proof fn count_grows<T: Exact>(first: [T], second: [T], passes: fn(T) -> Bool) {
+proof fn count_grows<T: Exact>(
+  first: [T],
+  second: [T],
+  in_first: fn(T) -> Bool,
+  in_second: fn(T) -> Bool,
+) {
   require first.size == second.size
   require every id in 0..first.size {
-    if passes(first[id]) { passes(second[id]) }
+    if in_first(first[id]) { in_second(second[id]) }
   }
 
-  claim first.count(passes) <= second.count(passes)
+  claim first.count(in_first) <= second.count(in_second)
 
-  if first.size > 0 {
-    count_grows(first[..first.size - 1], second[..first.size - 1], passes)
+  last = first.size - 1
+  if last >= 0 {
+    count_grows(first[..last], second[..last], in_first, in_second)
   }
+}
+
+// If every honest node that's counted in one list is counted in another, only faulty ones are lost.
+proof fn honest_carry_over<T: Exact>(
+  first: [T],
+  second: [T],
+  faulty: [Bool],
+  passes: fn(T) -> Bool,
+) {
+  require first.size == faulty.size, second.size == faulty.size
+  require every id in 0..faulty.size {
+    if not faulty[id] and passes(first[id]) { passes(second[id]) }
+  }
+
+  claim second.count(passes) >= first.count(passes) - faulty.count(is_faulty => is_faulty)
+
+  last = faulty.size - 1
+  if last >= 0 {
+    honest_carry_over(first[..last], second[..last], faulty[..last], passes)
+  }
+}
+
+proof fn all_honest_count<T: Exact>(items: [T], faulty: [Bool], passes: fn(T) -> Bool) {
+  require items.size == faulty.size
+  require every id in 0..faulty.size { faulty[id] or passes(items[id]) }
+  claim items.count(passes) >= faulty.size - faulty.count(is_faulty => is_faulty)
+
+  last = faulty.size - 1
+  if last >= 0 { all_honest_count(items[..last], faulty[..last], passes) }
 }

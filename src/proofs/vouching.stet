@@ -51,7 +51,7 @@ proof fn keeps_echo_quorum(before: Node, after: Node, round: Size, origin: Size,
     prove after.has_heard(voice, echo)
   }
 
-  count_grows(earlier, later, vote => vote == value)
+  count_grows(earlier, later, vote => vote == value, vote => vote == value)
 }
 
 // A vouch rests on a quorum of echoes, or on an honest node's vouch from before this delivery.
@@ -156,7 +156,7 @@ proof fn confirms_truly(cluster: Cluster, id: Size, round: Size, origin: Size) {
 }
 
 // Two quorums of echoes share an honest node, which only echoed one value.
-pub proof fn vouches_agree(cluster: Cluster, a: Size, b: Size, round: Size, origin: Size) {
+proof fn vouches_agree(cluster: Cluster, a: Size, b: Size, round: Size, origin: Size) {
   require is_honest(cluster.faulty, a), is_honest(cluster.faulty, b)
   require round < cluster.plan.rounds, origin < cluster.plan.size
   claim if cluster.nodes[a].rounds[round].checks[origin].vouched is some(ours)
