@@ -78,7 +78,6 @@ pub fn Cluster.deliver(edit self, from: NodeId, to: NodeId, message: Message) ->
 
   spec before = @nodes
   replies = @nodes[to].hear(from, message)
-  prove hears_what_was_said(@nodes, @faulty)
   proof still_rest_on_echoes(before, @nodes, @faulty, @plan)
   replies
 }

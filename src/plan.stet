@@ -31,6 +31,7 @@ pub fn Plan.new(size: ClusterSize, span: Span, tolerance: Tolerance) -> Plan {
 
   var rounds = 1, gap = span.units.ceil_div(2)
   while gap > tolerance.units {
+    // This is how wide the gap could still be, after the rounds that have been counted.
     invariant rounds >= 1 and gap == halved(span.units, rounds)
 
     gap = gap.ceil_div(2)

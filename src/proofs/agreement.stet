@@ -42,15 +42,15 @@ proof fn outcomes_overlap(
     vote => vote is some(value) and ours.has(value),
     vote => vote is some(value) and theirs.has(value),
   )
+
+  // The witness is honest, so it gave both nodes the same estimate.
   prove is_honest(cluster.faulty, witness)
   if our_votes[witness] is some(value) {
     prove cluster.nodes[a].has_heard(witness, Message { round, topic: :estimate, value })
-    prove cluster.nodes[witness].rounds[round].estimate == value
   }
 
   if their_votes[witness] is some(value) {
     prove cluster.nodes[b].has_heard(witness, Message { round, topic: :estimate, value })
-    prove cluster.nodes[witness].rounds[round].estimate == value
   }
 }
 

@@ -138,7 +138,6 @@ proof fn has_trimmed(cluster: Cluster, id: Size, round: Size) {
   }
 
   all_honest_count(checks, cluster.faulty, check => check.confirmed is not none)
-  prove count_confirmed(checks, _ => true) >= quorum(cluster.plan.size)
 }
 
 proof fn confirmed_count_grows(
@@ -155,13 +154,6 @@ proof fn confirmed_count_grows(
   }
 
   claim count_confirmed(theirs, in_theirs) <= count_confirmed(ours, in_ours)
-
-  count_grows(
-    theirs,
-    ours,
-    check => check.confirmed is some(value) and in_theirs(value),
-    check => check.confirmed is some(value) and in_ours(value),
-  )
 }
 
 // This node has confirmed all the values that a peer's estimate came from, so it doesn't trim it
@@ -188,7 +180,6 @@ proof fn estimate_fits(
     confirmation_spreads(cluster, peer, id, round, origin)
   }
 
-  prove survives_trim(estimate, estimate, theirs, cluster.plan.size)
   if estimate < range.low {
     confirmed_count_grows(theirs, ours, value => value <= estimate, value => value < range.low)
   }
@@ -213,7 +204,6 @@ proof fn round_ends(cluster: Cluster, id: Size, round: Size) {
       if cluster.nodes[peer].rounds[round].estimate is some(value) {
         estimate_fits(cluster, peer, id, round, range, value)
         prove cluster.nodes[peer].has_said(Message { round, topic: :estimate, value })
-        prove cluster.nodes[id].has_heard(peer, Message { round, topic: :estimate, value })
       }
     }
 
@@ -222,7 +212,6 @@ proof fn round_ends(cluster: Cluster, id: Size, round: Size) {
       cluster.faulty,
       vote => vote is some(value) and range.has(value),
     )
-    prove estimates.support_within(range) >= quorum(cluster.plan.size)
   }
 }
 
