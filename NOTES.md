@@ -16,3 +16,17 @@ While fewer than a third of the nodes are faulty:
 3. Every honest node finishes once enough messages get through.
 4. A repeated or stale message never counts as another voice.
 5. A node never changes its final value once it has one.
+
+## Other rules
+- A reading has at most six decimal places, and is within a trillion of zero. One with more places
+  is refused, and not rounded. A middle that falls between two millionths is rounded down.
+- The tolerance has to be more than zero. A gap that equals it is within it.
+- Nodes always trim as many values as could be faulty, even if none is. With three nodes or fewer,
+  that's none, and so none may be faulty.
+- The number of rounds is fixed before the start, and is at least one. Nodes don't stop early when
+  they seem to agree, since a node can't tell that from a lie.
+- A faulty node's reading may be outside the span.
+- A node that has finished goes on answering its peers. The run ends when every honest one has.
+- A node hears its own messages at once, and they're never lost.
+- `--loss 100` is refused without a `--deadline`, since that run would never end.
+- If the deadline comes first, the verdict is "Do not dose", even if some nodes have finished.

@@ -18,6 +18,14 @@ test "a run that agrees exits with 0" with scenarios {
   })
 }
 
+test "nodes that end apart are reported with their range" with scenarios {
+  with_tool(() => {
+    run = run_command("-t 1 --span 2 --loss 60 --seed 6 6.2 6.4 7.8 14:stuck")
+    expect run.exit_code == 0
+    expect run.stdout.ends_with("\nAgreed on 6.4 to 7.1, within the tolerance of 1.\n")
+  })
+}
+
 test "readings may be negative, and as large as the limit" with scenarios {
   with_tool(() => {
     expect run_command("-t 0.5 -3 -4").stdout.ends_with("\nAgreed on -3.5.\n")

@@ -2,7 +2,7 @@
 import unicode
 import ./ballot { max_faulty }
 import ./cluster { Cluster }
-import ./reading { Amount, Range, Reading }
+import ./reading { Amount }
 import ./simulation { Simulation, Station }
 
 pub fn report(simulation: Simulation) -> Text {
@@ -73,8 +73,9 @@ fn verdict(simulation: Simulation) -> Text {
     return "{network}No agreement by the deadline. Do not dose.\n"
   }
 
-  finals = cluster.honest_range(cluster.plan.rounds) else panic("most nodes are honest")
-  if finals.low == finals.high { return "{network}Agreed on {shown(finals.low)}.\n" }
-  "{network}Agreed on {shown(finals.low)} to {shown(finals.high)}, "
+  finals = cluster.final_values().filter_map(final => final)
+  (some(low), some(high)) = (finals.min(), finals.max()) else panic("most nodes are honest")
+  if low == high { return "{network}Agreed on {shown(low)}.\n" }
+  "{network}Agreed on {shown(low)} to {shown(high)}, "
     + "within the tolerance of {shown(cluster.plan.tolerance)}.\n"
 }
