@@ -50,6 +50,50 @@ test "a run that misses its deadline exits with 1" with scenarios {
   })
 }
 
+// This is the README's run. Its honest nodes finish at ticks 204, 220 and 215.
+const staggered = "-t 0.1 --span 2 --loss 60 --seed 86 6.2 6.4 7.8 14:stuck"
+
+test "one node's final value is no agreement" with scenarios {
+  with_tool(() => {
+    stdout = """
+      4 nodes, with 1 faulty. The rules bear up to 1, and run 5 rounds.
+
+      round  lowest  highest  gap
+      start  6.2     7.8      1.6
+      1      7.1     7.8      0.7
+      2      7.1     7.45     0.35
+      3-5    7.1     7.1      0
+
+      node  reading  final  status
+      1     6.2      7.1    finished at tick 204
+      2     6.4      -      unfinished
+      3     7.8      -      unfinished
+      4     14       -      faulty: stuck
+
+      210 ticks, 420 packets: 249 lost, 20 repeated.
+      No agreement by the deadline. Do not dose.
+
+      """
+    expect run_command("--deadline 210 {staggered}") == CommandResult { exit_code: 1, stdout }
+  })
+}
+
+test "the verdict waits for the last honest node, which may finish on the deadline" with scenarios {
+  with_tool(() => {
+    for (deadline, finished) in [(0, 0), (203, 0), (204, 1), (215, 2), (219, 2)] {
+      run = run_command("--deadline {deadline} {staggered}")
+      expect run.stdout.count("finished at tick") == finished
+      expect run.exit_code == 1
+      expect run.stdout.ends_with("\nNo agreement by the deadline. Do not dose.\n")
+    }
+
+    unhurried = run_command(staggered)
+    expect unhurried.exit_code == 0 and unhurried.stdout.ends_with("\nAgreed on 7.1.\n")
+    expect run_command("--deadline 220 {staggered}") == unhurried
+    expect run_command("--deadline 221 {staggered}") == unhurried
+  })
+}
+
 test "a cluster that the rules can promise nothing for is refused" with scenarios {
   with_tool(() => {
     expect run_command("-t 1 7 7 7:dead")

@@ -1,3 +1,4 @@
+import ./fault { Fault }
 import ./network { Conditions }
 import ./plan { Plan }
 import ./simulation { Sensor }
@@ -51,4 +52,14 @@ test "a run that's cut short shows its progress, but no final value" {
     No agreement by the deadline. Do not dose.
 
     """
+}
+
+test "a crash is only reported once it has happened" {
+  crashing = sensors.map(sensor => Sensor { ..sensor, fault: sensor.fault.map(_ => Fault.crash) })
+  var simulation = Simulation(Plan(4, 8, 1), crashing, Conditions {}, 1)
+  tick = simulation.stations[2].crashes_at else panic("this node crashes")
+  simulation.run(deadline: tick - 1)
+  expect report(simulation).contains("faulty: crash\n")
+  simulation.run(deadline: tick)
+  expect report(simulation).contains("faulty: crashed at tick {tick}\n")
 }

@@ -75,6 +75,24 @@ test "nobody makes up a value if nothing gets through" {
   expect simulation.cluster.final_values() == [none, none, none, none]
 }
 
+test "a node's finishing time is the tick at which it first has a final value" {
+  sensors = honest([1, 5, 9]) + [Sensor { reading: 13, fault: each(Fault.all) }]
+  var simulation = Simulation(Plan(4, 14, 4), sensors, rough, 1)
+  var times: List<Int?> = [none, none, none]
+  for tick in 1..1000 {
+    simulation.run(deadline: tick)
+    expect simulation.now == tick
+    for id, edit time in times {
+      if time is none and simulation.cluster.final_values()[id] is not none { time = tick }
+      expect simulation.stations[id].finished_at == time
+    }
+
+    if not times.has(none) { break }
+  }
+
+  expect simulation.cluster.is_finished()
+}
+
 type Ph = Reading where 0 <= it <= 14
 type ShortDelay = Int where 1 <= it <= 8
 type Loss = Int where 0 <= it <= 80
