@@ -1,5 +1,6 @@
 import ./network { Percent }
 import ./reading { max_reading }
+import ./round { Topic }
 
 const rough = Conditions { loss: 30, repeat: 20, max_delay: 5 }
 
@@ -55,6 +56,114 @@ test "honest nodes that read the same keep that very reading" {
 test "a stuck node's reading does reach the others" {
   sensors = honest([1, 2, 3]) + [Sensor { reading: 900, fault: :stuck }]
   expect simulated(sensors, Conditions {}).cluster.nodes[0].rounds[1].checks[3].echoed == 900
+}
+
+// Three honest nodes and a faulty one that reads 900, on a perfect network.
+fn with_faulty(fault: Fault, at: NodeId, seed: u64 = 1) -> Simulation {
+  var sensors = honest([1, 2, 3])
+  sensors.insert(at, Sensor { reading: 900, fault })
+  Simulation(Plan(4, 14, 0.5), sensors, Conditions {}, seed)
+}
+
+test "honest nodes really take in a two-faced node's different values" {
+  var simulation = with_faulty(:two_faced, at: 3)
+  simulation.run(deadline: 1000)
+  for round in 0..3 {
+    taken = simulation.cluster.nodes[..3].map(node => node.rounds[round].checks[3].echoed)
+    expect taken == [-max_reading, max_reading, -max_reading]
+  }
+}
+
+// Runs one tick, and returns the packets that arrived in it.
+fn Simulation.tap_tick(edit self) -> List<Envelope> {
+  var preview = copy self
+  preview.send_packets()
+  @run(deadline: @now + 1)
+  preview.network.tick()
+}
+
+// Runs to the end, and returns the messages that came down the wire from one node to another.
+fn Simulation.tap(edit self, from: NodeId, to: NodeId) -> List<Message> {
+  var messages = List<Message>()
+  while not @cluster.is_finished() {
+    expect @now < 1000
+    for envelope in @tap_tick().filter(envelope => envelope.from == from and envelope.to == to) {
+      messages.extend(envelope.packet.messages[messages.size - envelope.packet.first..])
+    }
+  }
+
+  messages
+}
+
+// What a node would have said in a round, if it were honest.
+fn Simulation.truth(self, id: NodeId, round: Size) -> List<Message> {
+  node = @cluster.nodes[id]
+  var said: List<(Topic, Reading?)> = [
+    (:value, node.value_after(round)),
+    (:estimate, node.rounds[round].estimate),
+  ]
+
+  for origin, check in node.rounds[round].checks {
+    said += [(:echo(origin), check.echoed), (:vouch(origin), check.vouched)]
+  }
+
+  said.filter_map(((topic, value)) => Message { round, topic, value: try value })
+}
+
+test "each peer is sent all of a liar's lies, and nothing else" {
+  fault = each(Fault.stuck, :two_faced, :parrot)
+  liar = each(0..4)
+  peer = (liar + each(1..4)) % 4
+  var simulation = with_faulty(fault, at: liar)
+  sent = simulation.tap(liar, peer)
+
+  // The run may end before the lies of its last rounds are out.
+  for round in 0..2 {
+    var lies = List<Message>()
+    for truth in simulation.truth(liar, round) {
+      value: Reading = match fault {
+        :two_faced => if peer is 0 | 2 { -max_reading } else { max_reading }
+        :stuck if truth.topic is not :value => truth.value
+        else => 900
+      }
+
+      copies = if fault is :parrot and truth.topic == :vouch(peer) { 4 } else { 1 }
+      lies.grow_by(copies, Message { ..truth, value })
+    }
+
+    if fault is :parrot {
+      for truth in simulation.truth(liar, round + 1) {
+        lies.push(Message { round, topic: truth.topic, value: 900 })
+      }
+    }
+
+    expect lies.size >= 9
+    expect sent.count(message => message.round == round) == lies.size
+    for lie in lies {
+      expect sent.count(message => message == lie) == lies.count(other => other == lie)
+    }
+  }
+}
+
+test "a babbler's peer is sent the truth, and nonsense that's never the same" {
+  var simulation = with_faulty(:babble, at: 3)
+  sent = simulation.tap(3, each(0..3))
+  expect simulation.truth(3, 0).all(truth => sent.has(truth))
+
+  nonsense = sent.filter(message => not simulation.cluster.nodes[3].has_said(message))
+  expect nonsense.size == sent.size / 2
+  expect Set.of(nonsense.map(message => message.value)).size == nonsense.size
+  expect nonsense.any(message => not message.topic.exists_among(4))
+}
+
+test "a node sends packets until it crashes, and a dead one never does" {
+  fault = each(Fault.dead, :crash)
+  var simulation = with_faulty(fault, at: 3, seed: u64(each(0..8)))
+  crashes_at = simulation.stations[3].crashes_at else panic("this node crashes")
+  expect (crashes_at == 0) == (fault is :dead)
+  for tick in 0..15 {
+    expect simulation.tap_tick().any(envelope => envelope.from == 3) == (tick < crashes_at)
+  }
 }
 
 test "the same seed gives the same run, and another gives another" {
