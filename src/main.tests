@@ -94,6 +94,55 @@ test "the verdict waits for the last honest node, which may finish on the deadli
   })
 }
 
+const four_sensors: List<Sensor> = [
+  Sensor { reading: 6.2 },
+  Sensor { reading: 14, fault: :parrot },
+  Sensor { reading: 6.4 },
+  Sensor { reading: 7.8 },
+]
+
+// The report of a simulation that's set up by hand, and not from a command line.
+fn reported(plan: Plan, conditions: Conditions, seed: u64) -> Text {
+  var simulation = Simulation(plan, four_sensors, conditions, seed)
+  simulation.run(deadline: none)
+  report(simulation)
+}
+
+test "each option reaches the simulation as it was given" with scenarios {
+  with_tool(() => {
+    networks: List<(Conditions, u64)> = [
+      (Conditions { loss: 0, repeat: 100, max_delay: 1 }, 0),
+      (Conditions { loss: 99, repeat: 0, max_delay: 6 }, u64.max_value()),
+      (Conditions { loss: 35, repeat: 65, max_delay: 1000 }, 86),
+    ]
+
+    for (conditions, seed) in networks {
+      Conditions { loss, repeat, max_delay } = conditions
+      run = run_command(
+        "-t 0.5 --span 2 --loss {loss} --repeat {repeat} --max-delay {max_delay} --seed {seed} "
+          + "6.2 14:parrot 6.4 7.8"
+      )
+      expect run.stdout == reported(Plan(4, 2, 0.5), conditions, seed)
+    }
+  })
+}
+
+test "options that are left out have the README's defaults" with scenarios {
+  with_tool(() => {
+    conditions = Conditions { loss: 20, repeat: 10, max_delay: 5 }
+    expect run_command("-t 0.5 6.2 14:parrot 6.4 7.8").stdout
+      == reported(Plan(4, 2_000_000_000_000, 0.5), conditions, seed: 1)
+  })
+}
+
+test "each fault's word makes a node with that fault" {
+  faults = ["dead", "crash", "stuck", "two-faced", "parrot", "babble"].map(
+    word => parse_sensor("7:{word}").fault
+  )
+  expect faults == [:dead, :crash, :stuck, :two_faced, :parrot, :babble]
+  expect parse_sensor("-7.000001") == Sensor { reading: -7.000001, fault: none }
+}
+
 test "a cluster that the rules can promise nothing for is refused" with scenarios {
   with_tool(() => {
     expect run_command("-t 1 7 7 7:dead")

@@ -173,6 +173,19 @@ test "the same seed gives the same run, and another gives another" {
   expect simulated(sensors, rough, seed: 2).network.traffic != traffic
 }
 
+test "a run is as slow, as lossy and as repetitive as its network" {
+  sensors = honest([1, 5, 9, 13])
+
+  // A round is four messages in a row: a value, an echo, a vouch and an estimate. There are five
+  // rounds, so a run takes at most 20 delays, and one that's over 2,000 ticks had some over 100.
+  expect simulated(sensors, Conditions { max_delay: 1 }).now == 20
+  expect 2000 < simulated(sensors, Conditions { max_delay: 1000 }).now <= 20_000
+
+  traffic = simulated(sensors, Conditions { loss: 80, repeat: 50, max_delay: 5 }).network.traffic
+  expect 75 <= 100 * traffic.lost / traffic.sent <= 85
+  expect 40 <= 100 * traffic.repeated / (traffic.sent - traffic.lost) <= 60
+}
+
 test "nodes finish though 99 packets in 100 are lost" {
   sensors = honest([1, 5, 9, 13])
   expect_agreement(sensors, simulated(sensors, Conditions { loss: 99 }).cluster.final_values())
