@@ -38,11 +38,29 @@ pub spec fn Cluster.is_caught_up(self) -> Bool {
   }
 }
 
+// Whether this has the same plan, faults and readings as an earlier cluster, and every final value
+// that it had.
+pub spec fn Cluster.continues(self, earlier: Cluster) -> Bool {
+  @plan == earlier.plan
+    and @faulty == earlier.faulty
+    and @nodes.size == earlier.nodes.size
+    and every id, node in earlier.nodes {
+      @nodes[id].reading == node.reading
+        and (node.final_value() is none or @nodes[id].final_value() == node.final_value())
+    }
+}
+
 pub fn Cluster.new(plan: Plan, readings: [Reading], faulty: [Bool]) -> Cluster {
   require readings.size == plan.size, faulty.size == plan.size
   claim if succeeds { result.plan == plan and result.faulty == faulty }
   claim if succeeds {
     every id, node in result.nodes { node.reading == readings[id] }
+  }
+
+  claim if succeeds {
+    every node in result.nodes, said: Message {
+      node.has_said(said) == (said == node.first_message())
+    }
   }
 
   claim succeeds
@@ -70,8 +88,26 @@ pub fn Cluster.deliver(edit self, from: NodeId, to: NodeId, message: Message) ->
   // This is all that's assumed of the network: it can't put words in an honest node's mouth.
   require @faulty[from] or @nodes[from].has_said(message)
 
-  claim @plan == old @plan and @faulty == old @faulty
-  claim every id, node in @nodes { node.reading == (old @nodes)[id].reading }
+  claim @continues(old self)
+  claim every id, node in @nodes { id == to or node == (old @nodes)[id] }
+
+  // The replies are just what the node has newly said, and it takes nothing back.
+  claim every said: Message {
+    @nodes[to].has_said(said) == ((old @nodes)[to].has_said(said) or result.has(said))
+  }
+
+  claim every reply in result { not (old @nodes)[to].has_said(reply) }
+
+  // It forgets no voice, and adds none but the sender's.
+  claim every voice: Int, heard: Message {
+    if (old @nodes)[to].has_heard(voice, heard) { @nodes[to].has_heard(voice, heard) }
+  }
+
+  claim every voice: Int, heard: Message {
+    if @nodes[to].has_heard(voice, heard) {
+      (old @nodes)[to].has_heard(voice, heard) or (voice == from and heard == message)
+    }
+  }
 
   // An honest node's message always counts, however late it is.
   claim @faulty[from] or @nodes[to].has_heard(from, message)

@@ -19,6 +19,12 @@ pub type Node {
   claim every round in @rounds { round.size == @size }
 
 pub fn Node.new(plan: Plan, reading: Reading) -> Node {
+  claim result.size == plan.size and result.rounds.size == plan.rounds and result.reading == reading
+
+  // It starts with only its reading to say.
+  claim result.final_value() is none
+  claim every said: Message { result.has_said(said) == (said == result.first_message()) }
+
   Node { size: plan.size, reading, rounds: List.filled(plan.rounds, Round(plan.size)) }
 }
 
