@@ -12,7 +12,8 @@ import ./network { Conditions, Delay, Percent }
 import ./plan { Plan, Span, Tolerance, widest_span }
 import ./reading { Amount, Reading, max_reading }
 import ./report { report, shown }
-import ./simulation { Sensor, Simulation }
+import ./simulation { Simulation }
+import ./station { Sensor }
 
 // Simulates water sensors that agree on a reading, though some of them lie. Give one reading for
 // each node. To make a node faulty, add :dead, :crash, :stuck, :two-faced, :parrot or :babble to

@@ -3,7 +3,8 @@ import unicode
 import ./ballot { max_faulty }
 import ./cluster { Cluster }
 import ./reading { Amount }
-import ./simulation { Simulation, Station }
+import ./simulation { Simulation }
+import ./station { Station }
 
 pub fn report(simulation: Simulation) -> Text {
   [heading(simulation), progress(simulation.cluster), nodes(simulation), verdict(simulation)].join(

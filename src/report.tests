@@ -1,7 +1,7 @@
 import ./fault { Fault }
 import ./network { Conditions }
 import ./plan { Plan }
-import ./simulation { Sensor }
+import ./station { Sensor }
 
 const sensors: List<Sensor> = [
   Sensor { reading: 7 },

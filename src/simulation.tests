@@ -1,5 +1,8 @@
+import ./ballot { NodeId }
+import ./fault { Fault }
 import ./network { Percent }
-import ./reading { max_reading }
+import ./node { Message }
+import ./reading { Reading, max_reading }
 import ./round { Topic }
 
 const rough = Conditions { loss: 30, repeat: 20, max_delay: 5 }

@@ -1,0 +1,87 @@
+// One node's place in the simulation: its sensor, its fault if it has one, and its ends of the
+// links to its peers. Its state under the rules is in the cluster.
+import random
+import ./ballot { ClusterSize, NodeId }
+import ./cluster { Cluster }
+import ./fault { Fault }
+import ./link { Link }
+import ./network { Delay, Envelope, Network }
+import ./node { Message }
+import ./reading { Reading }
+
+pub data Sensor { reading: Reading, fault: Fault? = none }
+
+pub type Station {
+  pub readonly id: NodeId,
+  pub readonly sensor: Sensor,
+  pub readonly crashes_at: Int?,
+  pub readonly finished_at: Int? = none,
+  pub readonly links: List<Link>,  // There's one for each node, but a station doesn't use its own.
+}
+
+pub fn Station.new(
+  id: NodeId,
+  sensor: Sensor,
+  size: ClusterSize,
+  max_delay: Delay,
+  edit rng: random.Rng,
+) -> Station {
+  // A packet has room for two rounds of a node's messages, and an answer has time to come back.
+  link = Link(window: 4 * (size + 1), resend_after: 2 * max_delay + 1)
+
+  crashes_at = crash_time(sensor.fault, max_delay, edit rng)
+  Station { id, sensor, crashes_at, links: List.filled(size, link) }
+}
+
+// A crash comes in the first round or two, while the nodes still disagree and it can do harm.
+fn crash_time(fault: Fault?, max_delay: Delay, edit rng: random.Rng) -> Int? {
+  match try fault {
+    :dead => 0
+    :crash => rng.between(1, 4 * max_delay)
+    :stuck | :two_faced | :parrot | :babble => none
+  }
+}
+
+pub fn Station.is_up(self, now: Int) -> Bool { @crashes_at is not some(tick) or now < tick }
+
+pub fn Station.note_if_finished(edit self, cluster: Cluster, now: Int) {
+  if @finished_at is none and cluster.nodes[@id].final_value() is not none { @finished_at = now }
+}
+
+// Lets one tick pass on each link.
+pub fn Station.send_packets(edit self, edit network: Network) {
+  for to in 0..@links.size {
+    if to != @id and @links[to].tick() is some(packet) {
+      network.send(Envelope { from: @id, to, packet })
+    }
+  }
+}
+
+pub fn Station.receive(edit self, envelope: Envelope, edit cluster: Cluster, edit rng: random.Rng) {
+  Envelope { from, packet, .. } = envelope
+  for message in @links[from].receive(packet) {
+    for reply in cluster.deliver(from, @id, message) { @broadcast(reply, edit cluster, edit rng) }
+  }
+}
+
+// Queues a message for each peer. The sender hears it at once, and may have more to say.
+pub fn Station.broadcast(edit self, first: Message, edit cluster: Cluster, edit rng: random.Rng) {
+  var unsent = Deque<Message>()
+  unsent.push_back(first)
+  while unsent.pop_front() is some(message) {
+    @tell_peers(message, edit rng)
+    for reply in cluster.deliver(@id, @id, message) { unsent.push_back(reply) }
+  }
+}
+
+fn Station.tell_peers(edit self, message: Message, edit rng: random.Rng) {
+  for to in 0..@links.size {
+    if to == @id { continue }
+    if @sensor.fault is some(liar) {
+      lies = liar.distort(message, @sensor.reading, to, @links.size, edit rng)
+      for lie in lies { @links[to].queue(lie) }
+    } else {
+      @links[to].queue(message)
+    }
+  }
+}
