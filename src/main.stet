@@ -69,7 +69,24 @@ fn explain(refusal: Refusal, plan: Plan) -> Text {
   }
 }
 
+// Whether the simulation has the plan, the sensors and the network that the engineer asked for.
+spec fn is_as_asked(simulation: Simulation, options: Options) -> Bool {
+  plan = simulation.cluster.plan
+  conditions = simulation.network.conditions
+  plan.tolerance == options.tolerance
+    and plan.span == (options.span else widest_span)
+    and conditions.loss == options.loss
+    and conditions.repeat == options.repeat
+    and conditions.max_delay == options.max_delay
+    and simulation.stations.size == options.sensors.size
+    and every id, word in options.sensors {
+      parse_sensor(word) returns sensor and simulation.stations[id].sensor == sensor
+    }
+}
+
 fn set_up(options: Options) -> Simulation {
+  claim if succeeds { is_as_asked(result, options) and result.now == 0 }
+
   sensors = options.sensors.map(word => parse_sensor(word))
   plan = Plan(sensors.size, options.span else widest_span, options.tolerance)
   Options { loss, repeat, max_delay, seed, .. } = options

@@ -21,13 +21,16 @@ pub data Envelope { from: NodeId, to: NodeId, packet: Packet }
 pub data Traffic { sent: Int = 0, lost: Int = 0, repeated: Int = 0 }
 
 pub type Network {
-  conditions: Conditions,
+  pub readonly conditions: Conditions,
   rng: random.Rng,
   in_flight: Deque<List<Envelope>>,  // The first list arrives at the next tick, and so on.
   pub readonly traffic: Traffic = Traffic {},
 }
+  claim @in_flight.size == @conditions.max_delay
 
 pub fn Network.new(conditions: Conditions, rng: random.Rng) -> Network {
+  claim result.conditions == conditions
+
   var in_flight = Deque<List<Envelope>>()
   for _ in 0..conditions.max_delay { in_flight.push_back([]) }
   Network { conditions, rng, in_flight }

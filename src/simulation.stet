@@ -12,6 +12,28 @@ pub type Simulation {
   pub readonly now: Int = 0,
   fault_rng: random.Rng,
 }
+  claim @stations.size == @cluster.plan.size
+  claim every id, station in @stations { station.id == id and station.belongs_to(@cluster) }
+
+// Whether this simulates the plan, the sensors and the network that it was given.
+pub spec fn Simulation.simulates(
+  self,
+  plan: Plan,
+  sensors: [Sensor],
+  conditions: Conditions,
+) -> Bool {
+  @cluster.plan == plan
+    and @network.conditions == conditions
+    and @stations.size == sensors.size
+    and every id, station in @stations { station.sensor == sensors[id] }
+}
+
+// Whether this simulates the same things as an earlier one, and has every final value that it had.
+pub spec fn Simulation.continues(self, earlier: Simulation) -> Bool {
+  @cluster.continues(earlier.cluster)
+    and @network.conditions == earlier.network.conditions
+    and every id, station in @stations { station.continues(earlier.stations[id]) }
+}
 
 pub fn Simulation.new(
   plan: Plan,
@@ -20,6 +42,15 @@ pub fn Simulation.new(
   seed: u64,
 ) -> Simulation {
   require sensors.size == plan.size
+  claim if succeeds {
+    result.simulates(plan, sensors, conditions) and result.now == 0
+  }
+
+  claim succeeds
+    == (3 * sensors.count(sensor => sensor.fault is not none) < sensors.size
+      and every a in sensors, b in sensors {
+        a.fault is not none or b.fault is not none or a.reading - b.reading <= plan.span
+      })
 
   var cluster = Cluster(
     plan,
@@ -44,6 +75,12 @@ pub fn Simulation.new(
 
 // Runs until every honest node has finished, or else until the deadline.
 pub fn Simulation.run(edit self, deadline: Int?) {
+  claim @continues(old self)
+
+  // It doesn't give up before the deadline, or go on after it.
+  claim @cluster.is_finished() or (deadline is some(last) and @now >= last)
+  claim if deadline is some(last) { @now <= max(last, old @now) }
+
   while not @cluster.is_finished() {
     if deadline is some(last) and @now >= last { return }
     @send_packets()
@@ -54,16 +91,22 @@ pub fn Simulation.run(edit self, deadline: Int?) {
 }
 
 fn Simulation.note_who_finished(edit self) {
+  claim @continues(old self) and @now == old @now
+
   for edit station in @stations { station.note_if_finished(@cluster, @now) }
 }
 
 fn Simulation.send_packets(edit self) {
+  claim @continues(old self) and @now == old @now
+
   for edit station in @stations {
     if station.is_up(@now) { station.send_packets(edit @network) }
   }
 }
 
 fn Simulation.receive(edit self, envelope: Envelope) {
+  claim @continues(old self) and @now == old @now
+
   edit station = @stations[envelope.to]
   if station.is_up(@now) { station.receive(envelope, edit @cluster, edit @fault_rng) }
 }

@@ -18,6 +18,24 @@ pub type Station {
   pub readonly finished_at: Int? = none,
   pub readonly links: List<Link>,  // There's one for each node, but a station doesn't use its own.
 }
+  claim @id < @links.size
+
+  // Only a faulty node ever stops.
+  claim if @sensor.fault is none { @crashes_at is none }
+
+pub spec fn Station.is_honest(self) -> Bool { @sensor.fault is none }
+
+// Whether the cluster's node has this station's reading, and is faulty just if the station is.
+pub spec fn Station.belongs_to(self, cluster: Cluster) -> Bool {
+  @links.size == cluster.plan.size
+    and cluster.nodes[@id].reading == @sensor.reading
+    and cluster.faulty[@id] == not @is_honest()
+}
+
+// Whether this is the same station as an earlier one.
+pub spec fn Station.continues(self, earlier: Station) -> Bool {
+  @id == earlier.id and @sensor == earlier.sensor and @links.size == earlier.links.size
+}
 
 pub fn Station.new(
   id: NodeId,
@@ -26,6 +44,9 @@ pub fn Station.new(
   max_delay: Delay,
   edit rng: random.Rng,
 ) -> Station {
+  require id < size
+  claim result.id == id and result.sensor == sensor and result.links.size == size
+
   // A packet has room for two rounds of a node's messages, and an answer has time to come back.
   link = Link(window: 4 * (size + 1), resend_after: 2 * max_delay + 1)
 
@@ -50,6 +71,8 @@ pub fn Station.note_if_finished(edit self, cluster: Cluster, now: Int) {
 
 // Lets one tick pass on each link.
 pub fn Station.send_packets(edit self, edit network: Network) {
+  claim @continues(old self) and network.conditions == old network.conditions
+
   for to in 0..@links.size {
     if to != @id and @links[to].tick() is some(packet) {
       network.send(Envelope { from: @id, to, packet })
@@ -58,6 +81,8 @@ pub fn Station.send_packets(edit self, edit network: Network) {
 }
 
 pub fn Station.receive(edit self, envelope: Envelope, edit cluster: Cluster, edit rng: random.Rng) {
+  claim @continues(old self) and cluster.continues(old cluster)
+
   Envelope { from, packet, .. } = envelope
   for message in @links[from].receive(packet) {
     for reply in cluster.deliver(from, @id, message) { @broadcast(reply, edit cluster, edit rng) }
@@ -66,6 +91,8 @@ pub fn Station.receive(edit self, envelope: Envelope, edit cluster: Cluster, edi
 
 // Queues a message for each peer. The sender hears it at once, and may have more to say.
 pub fn Station.broadcast(edit self, first: Message, edit cluster: Cluster, edit rng: random.Rng) {
+  claim @continues(old self) and cluster.continues(old cluster)
+
   var unsent = Deque<Message>()
   unsent.push_back(first)
   while unsent.pop_front() is some(message) {
@@ -75,6 +102,8 @@ pub fn Station.broadcast(edit self, first: Message, edit cluster: Cluster, edit 
 }
 
 fn Station.tell_peers(edit self, message: Message, edit rng: random.Rng) {
+  claim @continues(old self)
+
   for to in 0..@links.size {
     if to == @id { continue }
     if @sensor.fault is some(liar) {
