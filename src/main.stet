@@ -96,6 +96,20 @@ fn set_up(options: Options) -> Simulation {
 }
 
 fn main() -> u8 {
+  // It only reports on the run that was asked for, and doesn't cut that short.
+  claim before report(simulation) {
+    any cli.read<Options>(_, _, _, _, _) returned options {
+      is_as_asked(simulation, options)
+        and (simulation.all_honest_finished() or options.deadline == simulation.now)
+    }
+  }
+
+  claim every report(simulation) returned _ {
+    result == if simulation.all_honest_finished() { 0 } else { 1 }
+  }
+
+  claim report called or result == 2
+
   options = cli.read<Options>("dose") catch e { return cli.report(e) }
   var simulation = set_up(options) catch mistake {
     return io.report(2, "dose: {system.unquoted_line(mistake.message)}")
@@ -103,5 +117,5 @@ fn main() -> u8 {
 
   simulation.run(options.deadline)
   for line in report(simulation).lines() { Console.print(line) }
-  if simulation.cluster.is_finished() { 0 } else { 1 }
+  if simulation.agreement() is not none { 0 } else { 1 }
 }

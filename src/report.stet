@@ -2,14 +2,21 @@
 import unicode
 import ./ballot { max_faulty }
 import ./cluster { Cluster }
-import ./reading { Amount }
+import ./network { Traffic }
+import ./reading { Amount, Range }
 import ./simulation { Simulation }
 import ./station { Station }
 
 pub fn report(simulation: Simulation) -> Text {
-  [heading(simulation), progress(simulation.cluster), nodes(simulation), verdict(simulation)].join(
-    "\n"
-  )
+  claim result.ends_with(verdict(simulation))
+
+  details = [
+    heading(simulation),
+    progress(simulation.cluster),
+    nodes(simulation),
+    traffic(simulation),
+  ]
+  details.join("\n") + "\n" + verdict(simulation)
 }
 
 pub fn shown(amount: Amount) -> Text { amount.text().without_trailing_zeros() }
@@ -63,20 +70,20 @@ fn status(station: Station, now: Int) -> Text {
   }
 }
 
+fn traffic(simulation: Simulation) -> Text {
+  Traffic { sent, lost, repeated } = simulation.network.traffic
+  "{simulation.now.with_noun("tick", "ticks")}, {sent.with_noun("packet", "packets")}: "
+    + "{lost.with_commas()} lost, {repeated.with_commas()} repeated."
+}
+
 fn verdict(simulation: Simulation) -> Text {
-  traffic = simulation.network.traffic
-  network = "{simulation.now.with_noun("tick", "ticks")}, "
-    + "{traffic.sent.with_noun("packet", "packets")}: "
-    + "{traffic.lost.with_commas()} lost, {traffic.repeated.with_commas()} repeated.\n"
+  claim result.starts_with("Agreed") == simulation.all_honest_finished()
+  claim simulation.all_honest_finished() or result.ends_with("Do not dose.\n")
 
-  cluster = simulation.cluster
-  if not cluster.is_finished() {
-    return "{network}No agreement by the deadline. Do not dose.\n"
-  }
+  Range { low, high } =
+    simulation.agreement() else return "No agreement by the deadline. Do not dose.\n"
 
-  finals = cluster.final_values().filter_map(final => final)
-  (some(low), some(high)) = (finals.min(), finals.max()) else panic("most nodes are honest")
-  if low == high { return "{network}Agreed on {shown(low)}.\n" }
-  "{network}Agreed on {shown(low)} to {shown(high)}, "
-    + "within the tolerance of {shown(cluster.plan.tolerance)}.\n"
+  if low == high { return "Agreed on {shown(low)}.\n" }
+  "Agreed on {shown(low)} to {shown(high)}, "
+    + "within the tolerance of {shown(simulation.cluster.plan.tolerance)}.\n"
 }

@@ -3,6 +3,7 @@ import random
 import ./cluster { Cluster }
 import ./network { Conditions, Envelope, Network }
 import ./plan { Plan }
+import ./reading { Range, Reading }
 import ./station { Sensor, Station }
 
 pub type Simulation {
@@ -33,6 +34,23 @@ pub spec fn Simulation.continues(self, earlier: Simulation) -> Bool {
   @cluster.continues(earlier.cluster)
     and @network.conditions == earlier.network.conditions
     and every id, station in @stations { station.continues(earlier.stations[id]) }
+}
+
+pub spec fn Simulation.all_honest_finished(self) -> Bool {
+  every id, station in @stations {
+    if station.is_honest() { @cluster.nodes[id].final_value() is not none }
+  }
+}
+
+pub spec fn Simulation.is_honest_final(self, value: Reading) -> Bool {
+  any id, station in @stations {
+    station.is_honest() and @cluster.nodes[id].final_value() == value
+  }
+}
+
+pub spec fn Simulation.is_among_honest_readings(self, value: Reading) -> Bool {
+  (any station in @stations { station.is_honest() and station.sensor.reading <= value })
+    and (any station in @stations { station.is_honest() and station.sensor.reading >= value })
 }
 
 pub fn Simulation.new(
@@ -78,7 +96,7 @@ pub fn Simulation.run(edit self, deadline: Int?) {
   claim @continues(old self)
 
   // It doesn't give up before the deadline, or go on after it.
-  claim @cluster.is_finished() or (deadline is some(last) and @now >= last)
+  claim @all_honest_finished() or (deadline is some(last) and @now >= last)
   claim if deadline is some(last) { @now <= max(last, old @now) }
 
   while not @cluster.is_finished() {
@@ -88,6 +106,41 @@ pub fn Simulation.run(edit self, deadline: Int?) {
     for envelope in @network.tick() { @receive(envelope) }
     @note_who_finished()
   }
+}
+
+// The range of the honest nodes' final values, once they all have one.
+pub fn Simulation.agreement(self) -> Range? {
+  claim (result is not none) == @all_honest_finished()
+
+  // It's just wide enough for their final values.
+  claim if result is some(range) {
+    @is_honest_final(range.low) and @is_honest_final(range.high) and every value: Reading {
+      if @is_honest_final(value) { range.has(value) }
+    }
+  }
+
+  // It's safe to dose by.
+  claim if result is some(range) {
+    range.high - range.low <= @cluster.plan.tolerance
+      and @is_among_honest_readings(range.low)
+      and @is_among_honest_readings(range.high)
+  }
+
+  if not @cluster.is_finished() { return none }
+  finals = @cluster.final_values()
+  values = finals.filter_map(final => final)
+  (some(low), some(high)) = (values.min(), values.max()) else panic("most nodes are honest")
+  prove finals.has(low) and finals.has(high)
+  prove every id, node in @cluster.nodes {
+    node.reading == @stations[id].sensor.reading
+      and @cluster.faulty[id] != @stations[id].is_honest()
+  }
+
+  prove every id, final in finals {
+    if final is some(value) { @stations[id].is_honest() and @is_honest_final(value) }
+  }
+
+  Range { low, high }
 }
 
 fn Simulation.note_who_finished(edit self) {
