@@ -21,15 +21,57 @@ pub type Link {
   received: Size = 0,
   owes_acknowledgment: Bool = false,
   ticks_waited: Size = 0,
+  pub readonly queued: ProofOnly<List<Message>> = proof_only([]),       // All that was ever queued.
+  pub readonly handed_over: ProofOnly<List<Message>> = proof_only([]),  // All that was received.
 }
   claim @acknowledged <= @sent <= @acknowledged + min(@unacknowledged.size, @window)
+  claim @acknowledged <= @queued.size and @queued[@acknowledged..] == @unacknowledged
+  claim @handed_over.size == @received
+  claim @ticks_waited < @resend_after
 
-pub fn Link.new(window: Positive, resend_after: Positive) -> Link { Link { window, resend_after } }
+// Whether the other end has handed over the start of what was queued here, once and in order, and
+// this end has only stopped sending what the other really has.
+pub spec fn Link.feeds(self, peer: Link) -> Bool {
+  peer.handed_over.is_prefix_of(@queued) and @acknowledged <= peer.received <= @sent
+}
 
-pub fn Link.queue(edit self, message: Message) { @unacknowledged.push(message) }
+// Whether this end could have sent the packet, now or at any time before.
+pub spec fn Link.could_have_sent(self, packet: Packet) -> Bool {
+  end = packet.first + packet.messages.size
+  packet.first <= @acknowledged
+    and end <= @sent
+    and packet.messages == @queued[packet.first..end]
+    and packet.received <= @received
+}
+
+// Whether this is a later state of the same end, whose old packets are still good.
+pub spec fn Link.continues(self, earlier: Link) -> Bool {
+  earlier.queued.is_prefix_of(@queued)
+    and earlier.acknowledged <= @acknowledged
+    and earlier.sent <= @sent
+    and earlier.received <= @received
+}
+
+pub fn Link.new(window: Positive, resend_after: Positive) -> Link {
+  claim result.queued == [] and result.handed_over == []
+
+  Link { window, resend_after }
+}
+
+pub fn Link.queue(edit self, message: Message) {
+  claim @queued == old @queued + [message] and @handed_over == old @handed_over
+  claim @acknowledged == old @acknowledged and @continues(old self)
+
+  @unacknowledged.push(message)
+  @queued = proof_only(@queued + [message])
+}
 
 // Lets one tick pass, and returns a packet if there's news, or an answer is overdue.
 pub fn Link.tick(edit self) -> Packet? {
+  claim @queued == old @queued and @handed_over == old @handed_over
+  claim @acknowledged == old @acknowledged and @continues(old self)
+  claim if result is some(packet) { @could_have_sent(packet) }
+
   messages = @unacknowledged.first_items(@window)
   if not messages.is_empty() { @ticks_waited += 1 }
   has_news = @acknowledged + messages.size > @sent
@@ -43,6 +85,16 @@ pub fn Link.tick(edit self) -> Packet? {
 
 // Returns the packet's messages that haven't arrived before.
 pub fn Link.receive(edit self, packet: Packet) -> List<Message> {
+  claim @queued == old @queued and @handed_over == old @handed_over + result
+  claim @continues(old self)
+
+  // The two ends stay in step, however late the packet is and however often it has come before.
+  claim every peer: Link {
+    if peer.feeds(old self) and (old self).feeds(peer) and peer.could_have_sent(packet) {
+      peer.feeds(self) and @feeds(peer)
+    }
+  }
+
   // An honest peer never acknowledges what wasn't sent, or skips what wasn't acknowledged.
   if packet.received > @sent or packet.first > @received { return [] }
 
@@ -58,5 +110,6 @@ pub fn Link.receive(edit self, packet: Packet) -> List<Message> {
   seen = @received - packet.first
   if seen >= packet.messages.size { return [] }
   @received += packet.messages.size - seen
+  @handed_over = proof_only(@handed_over + packet.messages[seen..])
   copy packet.messages[seen..]
 }

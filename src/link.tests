@@ -14,13 +14,21 @@ test "a message is sent again until it's acknowledged, and then the link is quie
   for _ in 0..7 { expect here.tick() is none and there.tick() is none }
 }
 
+// A Link has no `==`, since two of its fields are only for proofs. These are all the others.
+fn Link.is_like(self, other: Link) -> Bool {
+  (@window, @resend_after) == (other.window, other.resend_after)
+    and @unacknowledged == other.unacknowledged
+    and (@acknowledged, @sent, @received) == (other.acknowledged, other.sent, other.received)
+    and (@owes_acknowledgment, @ticks_waited) == (other.owes_acknowledgment, other.ticks_waited)
+}
+
 test "a packet that no honest peer could send is ignored" {
   var link = Link(10, resend_after: 3)
   link.queue(numbered(0))
   before = copy link
   expect link.receive(Packet { first: 0, messages: [], received: 1 }) == []
   expect link.receive(Packet { first: 1, messages: [numbered(1)], received: 0 }) == []
-  expect link == before
+  expect link.is_like(before)
 }
 
 type Side = Int where 0 <= it <= 1
