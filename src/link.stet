@@ -52,6 +52,16 @@ pub spec fn Link.continues(self, earlier: Link) -> Bool {
     and earlier.received <= @received
 }
 
+// Whether all that was queued is known to have arrived.
+pub spec fn Link.is_drained(self) -> Bool { @acknowledged == @queued.size }
+
+// Whether the next packet is due at least as soon as it was.
+spec fn Link.is_no_later_than(self, earlier: Link) -> Bool {
+  @resend_after == earlier.resend_after
+    and (@is_drained() or @ticks_waited >= earlier.ticks_waited)
+    and (@owes_acknowledgment or not earlier.owes_acknowledgment)
+}
+
 pub fn Link.new(window: Positive, resend_after: Positive) -> Link {
   claim result.queued == [] and result.handed_over == []
 
@@ -61,6 +71,7 @@ pub fn Link.new(window: Positive, resend_after: Positive) -> Link {
 pub fn Link.queue(edit self, message: Message) {
   claim @queued == old @queued + [message] and @handed_over == old @handed_over
   claim @acknowledged == old @acknowledged and @continues(old self)
+  claim @is_no_later_than(old self)
 
   @unacknowledged.push(message)
   @queued = proof_only(@queued + [message])
@@ -71,6 +82,19 @@ pub fn Link.tick(edit self) -> Packet? {
   claim @queued == old @queued and @handed_over == old @handed_over
   claim @acknowledged == old @acknowledged and @continues(old self)
   claim if result is some(packet) { @could_have_sent(packet) }
+
+  // It's never silent for `resend_after` ticks while a message is waiting, or at all while an
+  // acknowledgment is.
+  claim @resend_after == old @resend_after
+  claim if result is none { @is_drained() or @ticks_waited > old @ticks_waited }
+  claim if old @owes_acknowledgment { result is not none }
+
+  // Each packet has the oldest message that's waiting, and acknowledges all that has arrived.
+  claim if result is some(packet) {
+    packet.first == @acknowledged
+      and packet.messages.is_empty() == @is_drained()
+      and packet.received == @received
+  }
 
   messages = @unacknowledged.first_items(@window)
   if not messages.is_empty() { @ticks_waited += 1 }
@@ -86,12 +110,22 @@ pub fn Link.tick(edit self) -> Packet? {
 // Returns the packet's messages that haven't arrived before.
 pub fn Link.receive(edit self, packet: Packet) -> List<Message> {
   claim @queued == old @queued and @handed_over == old @handed_over + result
-  claim @continues(old self)
+  claim @continues(old self) and @is_no_later_than(old self)
 
   // The two ends stay in step, however late the packet is and however often it has come before.
   claim every peer: Link {
     if peer.feeds(old self) and (old self).feeds(peer) and peer.could_have_sent(packet) {
       peer.feeds(self) and @feeds(peer)
+    }
+  }
+
+  // No packet from the other end is wasted. All of its messages have now been handed over and will
+  // be acknowledged, and what it acknowledges won't be sent again.
+  claim every peer: Link {
+    if peer.feeds(old self) and (old self).feeds(peer) and peer.could_have_sent(packet) {
+      @received >= packet.first + packet.messages.size
+        and (packet.messages.is_empty() or @owes_acknowledgment)
+        and @acknowledged >= packet.received
     }
   }
 
