@@ -28,8 +28,13 @@ pub type Network {
 }
   claim @in_flight.size == @conditions.max_delay
 
+pub spec fn Network.carries(self, envelope: Envelope) -> Bool {
+  any batch in @in_flight { batch.has(envelope) }
+}
+
 pub fn Network.new(conditions: Conditions, rng: random.Rng) -> Network {
   claim result.conditions == conditions
+  claim every envelope: Envelope { not result.carries(envelope) }
 
   var in_flight = Deque<List<Envelope>>()
   for _ in 0..conditions.max_delay { in_flight.push_back([]) }
@@ -37,6 +42,15 @@ pub fn Network.new(conditions: Conditions, rng: random.Rng) -> Network {
 }
 
 pub fn Network.send(edit self, take envelope: Envelope) {
+  claim @conditions == old @conditions
+
+  // It takes on this envelope, as it is, unless it counts it as lost.
+  claim if @conditions.loss == 0 { @traffic.lost == old @traffic.lost }
+  claim every other: Envelope {
+    @carries(other)
+      == ((old self).carries(other) or (other == envelope and @traffic.lost == old @traffic.lost))
+  }
+
   @traffic.sent += 1
   if @happens(@conditions.loss) {
     @traffic.lost += 1
@@ -53,6 +67,13 @@ pub fn Network.send(edit self, take envelope: Envelope) {
 
 // Lets one tick pass, and returns what arrives, in no particular order.
 pub fn Network.tick(edit self) -> List<Envelope> {
+  claim @conditions == old @conditions
+
+  // Nothing is made up, changed or dropped on the way.
+  claim every envelope: Envelope {
+    (old self).carries(envelope) == (@carries(envelope) or result.has(envelope))
+  }
+
   @in_flight.push_back([])
   var arriving = @in_flight.pop_front() else panic("a list was just added")
   @rng.shuffle(edit arriving)
@@ -62,6 +83,11 @@ pub fn Network.tick(edit self) -> List<Envelope> {
 fn Network.happens(edit self, chance: Percent) -> Bool { @rng.below(100) < chance }
 
 fn Network.delay(edit self, take envelope: Envelope) {
+  claim @conditions == old @conditions and @traffic == old @traffic
+  claim every other: Envelope {
+    @carries(other) == ((old self).carries(other) or other == envelope)
+  }
+
   wait = @rng.below(@conditions.max_delay)
   @in_flight[wait].push(envelope)
 }
