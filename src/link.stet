@@ -52,6 +52,13 @@ pub spec fn Link.continues(self, earlier: Link) -> Bool {
     and earlier.received <= @received
 }
 
+// Whether this end has only queued and sent since then, and has received nothing new.
+pub spec fn Link.has_only_sent_since(self, earlier: Link) -> Bool {
+  @continues(earlier)
+    and @acknowledged == earlier.acknowledged
+    and @handed_over == earlier.handed_over
+}
+
 // Whether all that was queued is known to have arrived.
 pub spec fn Link.is_drained(self) -> Bool { @acknowledged == @queued.size }
 
@@ -69,8 +76,7 @@ pub fn Link.new(window: Positive, resend_after: Positive) -> Link {
 }
 
 pub fn Link.queue(edit self, message: Message) {
-  claim @queued == old @queued + [message] and @handed_over == old @handed_over
-  claim @acknowledged == old @acknowledged and @continues(old self)
+  claim @queued == old @queued + [message] and @has_only_sent_since(old self)
   claim @is_no_later_than(old self)
 
   @unacknowledged.push(message)
@@ -79,8 +85,7 @@ pub fn Link.queue(edit self, message: Message) {
 
 // Lets one tick pass, and returns a packet if there's news, or an answer is overdue.
 pub fn Link.tick(edit self) -> Packet? {
-  claim @queued == old @queued and @handed_over == old @handed_over
-  claim @acknowledged == old @acknowledged and @continues(old self)
+  claim @queued == old @queued and @has_only_sent_since(old self)
   claim if result is some(packet) { @could_have_sent(packet) }
 
   // It's never silent for `resend_after` ticks while a message is waiting, or at all while an
@@ -110,6 +115,7 @@ pub fn Link.tick(edit self) -> Packet? {
 // Returns the packet's messages that haven't arrived before.
 pub fn Link.receive(edit self, packet: Packet) -> List<Message> {
   claim @queued == old @queued and @handed_over == old @handed_over + result
+  claim every message in result { packet.messages.has(message) }
   claim @continues(old self) and @is_no_later_than(old self)
 
   // The two ends stay in step, however late the packet is and however often it has come before.

@@ -16,6 +16,24 @@ pub type Simulation {
   claim @stations.size == @cluster.plan.size
   claim every id, station in @stations { station.id == id and station.belongs_to(@cluster) }
 
+  // Each link has handed over the start of what was queued at its other end, once and in order.
+  claim are_in_step(@stations)
+  claim every envelope: Envelope {
+    if @network.carries(envelope) { is_genuine(envelope, @stations) }
+  }
+
+spec fn are_in_step(stations: [Station]) -> Bool {
+  every from in 0..stations.size, to in 0..stations.size {
+    to < stations[from].links.size
+      and from < stations[to].links.size
+      and stations[from].links[to].feeds(stations[to].links[from])
+  }
+}
+
+spec fn is_genuine(envelope: Envelope, stations: [Station]) -> Bool {
+  envelope.from < stations.size and stations[envelope.from].could_have_sent(envelope)
+}
+
 // Whether this simulates the plan, the sensors and the network that it was given.
 pub spec fn Simulation.simulates(
   self,
@@ -100,10 +118,12 @@ pub fn Simulation.run(edit self, deadline: Int?) {
   claim if deadline is some(last) { @now <= max(last, old @now) }
 
   while not @cluster.is_finished() {
+    invariant @continues(old self)
+
     if deadline is some(last) and @now >= last { return }
     @send_packets()
     @now += 1
-    for envelope in @network.tick() { @receive(envelope) }
+    @receive_packets()
     @note_who_finished()
   }
 }
@@ -157,7 +177,20 @@ fn Simulation.send_packets(edit self) {
   }
 }
 
+fn Simulation.receive_packets(edit self) {
+  claim @continues(old self) and @now == old @now
+
+  arriving = @network.tick()
+  for envelope in arriving {
+    invariant @continues(old self) and @now == old @now
+    invariant every other in arriving { is_genuine(other, @stations) }
+
+    @receive(envelope)
+  }
+}
+
 fn Simulation.receive(edit self, envelope: Envelope) {
+  proved require is_genuine(envelope, @stations)
   claim @continues(old self) and @now == old @now
 
   edit station = @stations[envelope.to]

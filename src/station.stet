@@ -34,7 +34,22 @@ pub spec fn Station.belongs_to(self, cluster: Cluster) -> Bool {
 
 // Whether this is the same station as an earlier one.
 pub spec fn Station.continues(self, earlier: Station) -> Bool {
-  @id == earlier.id and @sensor == earlier.sensor and @links.size == earlier.links.size
+  @id == earlier.id
+    and @sensor == earlier.sensor
+    and @links.size == earlier.links.size
+    and every peer, link in @links { link.continues(earlier.links[peer]) }
+}
+
+pub spec fn Station.has_only_sent_since(self, earlier: Station) -> Bool {
+  @continues(earlier)
+    and every peer, link in @links { link.has_only_sent_since(earlier.links[peer]) }
+}
+
+pub spec fn Station.could_have_sent(self, envelope: Envelope) -> Bool {
+  envelope.from == @id
+    and envelope.to != @id
+    and envelope.to < @links.size
+    and @links[envelope.to].could_have_sent(envelope.packet)
 }
 
 pub fn Station.new(
@@ -46,6 +61,7 @@ pub fn Station.new(
 ) -> Station {
   require id < size
   claim result.id == id and result.sensor == sensor and result.links.size == size
+  claim every link in result.links { link.queued == [] and link.handed_over == [] }
 
   // A packet has room for two rounds of a node's messages, and an answer has time to come back.
   link = Link(window: 4 * (size + 1), resend_after: 2 * max_delay + 1)
@@ -71,7 +87,13 @@ pub fn Station.note_if_finished(edit self, cluster: Cluster, now: Int) {
 
 // Lets one tick pass on each link.
 pub fn Station.send_packets(edit self, edit network: Network) {
-  claim @continues(old self) and network.conditions == old network.conditions
+  claim @has_only_sent_since(old self) and network.conditions == old network.conditions
+  claim every peer, link in @links { link.queued == (old @links)[peer].queued }
+  claim every envelope: Envelope {
+    if network.carries(envelope) {
+      (old network).carries(envelope) or @could_have_sent(envelope)
+    }
+  }
 
   for to in 0..@links.size {
     if to != @id and @links[to].tick() is some(packet) {
@@ -81,7 +103,19 @@ pub fn Station.send_packets(edit self, edit network: Network) {
 }
 
 pub fn Station.receive(edit self, envelope: Envelope, edit cluster: Cluster, edit rng: random.Rng) {
+  proved require @belongs_to(cluster) and envelope.from < @links.size
   claim @continues(old self) and cluster.continues(old cluster)
+  claim every peer, link in @links {
+    peer == envelope.from or link.has_only_sent_since((old @links)[peer])
+  }
+
+  claim every peer: Link {
+    if peer.feeds((old @links)[envelope.from])
+        and (old @links)[envelope.from].feeds(peer)
+        and peer.could_have_sent(envelope.packet) {
+      peer.feeds(@links[envelope.from]) and @links[envelope.from].feeds(peer)
+    }
+  }
 
   Envelope { from, packet, .. } = envelope
   for message in @links[from].receive(packet) {
@@ -91,7 +125,7 @@ pub fn Station.receive(edit self, envelope: Envelope, edit cluster: Cluster, edi
 
 // Queues a message for each peer. The sender hears it at once, and may have more to say.
 pub fn Station.broadcast(edit self, first: Message, edit cluster: Cluster, edit rng: random.Rng) {
-  claim @continues(old self) and cluster.continues(old cluster)
+  claim @has_only_sent_since(old self) and cluster.continues(old cluster)
 
   var unsent = Deque<Message>()
   unsent.push_back(first)
@@ -102,7 +136,7 @@ pub fn Station.broadcast(edit self, first: Message, edit cluster: Cluster, edit 
 }
 
 fn Station.tell_peers(edit self, message: Message, edit rng: random.Rng) {
-  claim @continues(old self)
+  claim @has_only_sent_since(old self)
 
   for to in 0..@links.size {
     if to == @id { continue }
