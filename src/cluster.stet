@@ -50,6 +50,25 @@ pub spec fn Cluster.continues(self, earlier: Cluster) -> Bool {
     }
 }
 
+// Whether only this node has changed since then, and it has taken nothing back and forgotten
+// nothing.
+pub spec fn Cluster.has_advanced(self, id: NodeId, earlier: Cluster) -> Bool {
+  @continues(earlier)
+    and id < @nodes.size
+    and (every other, node in @nodes { other == id or node == earlier.nodes[other] })
+    and (every said: Message {
+      if earlier.nodes[id].has_said(said) { @nodes[id].has_said(said) }
+    })
+    and every voice: Int, heard: Message {
+      if earlier.nodes[id].has_heard(voice, heard) { @nodes[id].has_heard(voice, heard) }
+    }
+}
+
+// A faulty node can say anything.
+pub spec fn Cluster.can_say(self, id: NodeId, message: Message) -> Bool {
+  id < @nodes.size and (@faulty[id] or @nodes[id].has_said(message))
+}
+
 pub fn Cluster.new(plan: Plan, readings: [Reading], faulty: [Bool]) -> Cluster {
   require readings.size == plan.size, faulty.size == plan.size
   claim if succeeds { result.plan == plan and result.faulty == faulty }
@@ -85,11 +104,11 @@ pub fn Cluster.new(plan: Plan, readings: [Reading], faulty: [Bool]) -> Cluster {
 pub fn Cluster.deliver(edit self, from: NodeId, to: NodeId, message: Message) -> List<Message> {
   require from < @plan.size, to < @plan.size
 
-  // This is all that's assumed of the network: it can't put words in an honest node's mouth.
+  // This is all that's asked of the network: it can't put words in an honest node's mouth.
+  proved require @can_say(from, message)
   require @faulty[from] or @nodes[from].has_said(message)
 
-  claim @continues(old self)
-  claim every id, node in @nodes { id == to or node == (old @nodes)[id] }
+  claim @has_advanced(to, old self)
 
   // The replies are just what the node has newly said, and it takes nothing back.
   claim every said: Message {
@@ -98,11 +117,7 @@ pub fn Cluster.deliver(edit self, from: NodeId, to: NodeId, message: Message) ->
 
   claim every reply in result { not (old @nodes)[to].has_said(reply) }
 
-  // It forgets no voice, and adds none but the sender's.
-  claim every voice: Int, heard: Message {
-    if (old @nodes)[to].has_heard(voice, heard) { @nodes[to].has_heard(voice, heard) }
-  }
-
+  // It adds no voice but the sender's.
   claim every voice: Int, heard: Message {
     if @nodes[to].has_heard(voice, heard) {
       (old @nodes)[to].has_heard(voice, heard) or (voice == from and heard == message)

@@ -22,6 +22,9 @@ pub type Simulation {
     if @network.carries(envelope) { is_genuine(envelope, @stations) }
   }
 
+  // Nobody puts words in an honest node's mouth.
+  claim every station in @stations { station.forges_nothing(@cluster) }
+
 spec fn are_in_step(stations: [Station]) -> Bool {
   every from in 0..stations.size, to in 0..stations.size {
     to < stations[from].links.size

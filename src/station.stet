@@ -52,6 +52,11 @@ pub spec fn Station.could_have_sent(self, envelope: Envelope) -> Bool {
     and @links[envelope.to].could_have_sent(envelope.packet)
 }
 
+// Whether all that this station has queued is something that its node can say.
+pub spec fn Station.forges_nothing(self, cluster: Cluster) -> Bool {
+  every link in @links, message in link.queued { cluster.can_say(@id, message) }
+}
+
 pub fn Station.new(
   id: NodeId,
   sensor: Sensor,
@@ -104,7 +109,13 @@ pub fn Station.send_packets(edit self, edit network: Network) {
 
 pub fn Station.receive(edit self, envelope: Envelope, edit cluster: Cluster, edit rng: random.Rng) {
   proved require @belongs_to(cluster) and envelope.from < @links.size
-  claim @continues(old self) and cluster.continues(old cluster)
+  proved require @forges_nothing(cluster)
+  proved require every message in envelope.packet.messages {
+    cluster.can_say(envelope.from, message)
+  }
+
+  claim @continues(old self) and cluster.has_advanced(@id, old cluster)
+  claim @forges_nothing(cluster)
   claim every peer, link in @links {
     peer == envelope.from or link.has_only_sent_since((old @links)[peer])
   }
@@ -118,18 +129,52 @@ pub fn Station.receive(edit self, envelope: Envelope, edit cluster: Cluster, edi
   }
 
   Envelope { from, packet, .. } = envelope
-  for message in @links[from].receive(packet) {
-    for reply in cluster.deliver(from, @id, message) { @broadcast(reply, edit cluster, edit rng) }
+  messages = @links[from].receive(packet)
+  spec received = self
+  for message in messages {
+    invariant @has_only_sent_since(received) and cluster.has_advanced(@id, old cluster)
+    invariant @forges_nothing(cluster)
+
+    @hear(from, message, edit cluster, edit rng)
+  }
+}
+
+fn Station.hear(
+  edit self,
+  from: NodeId,
+  message: Message,
+  edit cluster: Cluster,
+  edit rng: random.Rng,
+) {
+  proved require @belongs_to(cluster)
+    and @forges_nothing(cluster)
+    and cluster.can_say(from, message)
+  claim @has_only_sent_since(old self) and cluster.has_advanced(@id, old cluster)
+  claim @forges_nothing(cluster)
+
+  replies = cluster.deliver(from, @id, message)
+  for reply in replies {
+    invariant @has_only_sent_since(old self) and cluster.has_advanced(@id, old cluster)
+    invariant @forges_nothing(cluster)
+    invariant every other in replies { cluster.can_say(@id, other) }
+
+    @broadcast(reply, edit cluster, edit rng)
   }
 }
 
 // Queues a message for each peer. The sender hears it at once, and may have more to say.
 pub fn Station.broadcast(edit self, first: Message, edit cluster: Cluster, edit rng: random.Rng) {
-  claim @has_only_sent_since(old self) and cluster.continues(old cluster)
+  proved require @belongs_to(cluster) and @forges_nothing(cluster) and cluster.can_say(@id, first)
+  claim @has_only_sent_since(old self) and cluster.has_advanced(@id, old cluster)
+  claim @forges_nothing(cluster)
 
   var unsent = Deque<Message>()
   unsent.push_back(first)
   while unsent.pop_front() is some(message) {
+    invariant @has_only_sent_since(old self) and cluster.has_advanced(@id, old cluster)
+    invariant @forges_nothing(cluster)
+    invariant every waiting in unsent { cluster.can_say(@id, waiting) }
+
     @tell_peers(message, edit rng)
     for reply in cluster.deliver(@id, @id, message) { unsent.push_back(reply) }
   }
@@ -137,6 +182,11 @@ pub fn Station.broadcast(edit self, first: Message, edit cluster: Cluster, edit 
 
 fn Station.tell_peers(edit self, message: Message, edit rng: random.Rng) {
   claim @has_only_sent_since(old self)
+  claim if @is_honest() {
+    every peer, link in @links {
+      link.queued == (old @links)[peer].queued + if peer == @id { [] } else { [message] }
+    }
+  }
 
   for to in 0..@links.size {
     if to == @id { continue }
