@@ -73,13 +73,7 @@ pub fn Cluster.new(plan: Plan, readings: [Reading], faulty: [Bool]) -> Cluster {
   require readings.size == plan.size, faulty.size == plan.size
   claim if succeeds { result.plan == plan and result.faulty == faulty }
   claim if succeeds {
-    every id, node in result.nodes { node.reading == readings[id] }
-  }
-
-  claim if succeeds {
-    every node in result.nodes, said: Message {
-      node.has_said(said) == (said == node.first_message())
-    }
+    every id, node in result.nodes { node.reading == readings[id] and node.is_starting() }
   }
 
   claim succeeds

@@ -20,10 +20,7 @@ pub type Node {
 
 pub fn Node.new(plan: Plan, reading: Reading) -> Node {
   claim result.size == plan.size and result.rounds.size == plan.rounds and result.reading == reading
-
-  // It starts with only its reading to say.
-  claim result.final_value() is none
-  claim every said: Message { result.has_said(said) == (said == result.first_message()) }
+  claim result.is_starting() and result.final_value() is none
 
   Node { size: plan.size, reading, rounds: List.filled(plan.rounds, Round(plan.size)) }
 }
@@ -42,6 +39,11 @@ pub fn Node.has_said(self, message: Message) -> Bool {
   round = @rounds.get(message.round) else return false
   if message.topic is :value { return @value_after(message.round) == message.value }
   round.has_replied(message.topic, message.value)
+}
+
+// Whether the node has only its reading to say.
+pub spec fn Node.is_starting(self) -> Bool {
+  every said: Message { @has_said(said) == (said == @first_message()) }
 }
 
 // Whether the node counts this message as the voice of `from`.

@@ -1,7 +1,10 @@
 // Runs a cluster over the simulated network, a tick at a time.
+part proofs/draining
+
 import random
 import ./cluster { Cluster }
 import ./network { Conditions, Envelope, Network }
+import ./node { Message }
 import ./plan { Plan }
 import ./reading { Range, Reading }
 import ./station { Sensor, Station }
@@ -24,6 +27,10 @@ pub type Simulation {
 
   // Nobody puts words in an honest node's mouth.
   claim every station in @stations { station.forges_nothing(@cluster) }
+
+  // No honest node's message is mislaid between the node and a link, at either end.
+  claim every station in @stations { station.withholds_nothing(@cluster) }
+  claim every station in @stations { station.has_passed_on_all(@cluster) }
 
 spec fn are_in_step(stations: [Station]) -> Bool {
   every from in 0..stations.size, to in 0..stations.size {
@@ -63,6 +70,13 @@ pub spec fn Simulation.all_honest_finished(self) -> Bool {
   }
 }
 
+// Whether all that the honest nodes have queued for each other has been acknowledged.
+pub spec fn Simulation.honest_links_are_drained(self) -> Bool {
+  every from, station in @stations, to, link in station.links {
+    if from != to and station.is_honest() and @stations[to].is_honest() { link.is_drained() }
+  }
+}
+
 pub spec fn Simulation.is_honest_final(self, value: Reading) -> Bool {
   any id, station in @stations {
     station.is_honest() and @cluster.nodes[id].final_value() == value
@@ -99,17 +113,54 @@ pub fn Simulation.new(
 
   var fault_rng = random.stream(seed, 1), stations = List<Station>()
   for id, sensor in sensors {
+    invariant stations.size == id
+    invariant every other, station in stations {
+      station.id == other
+        and station.sensor == sensors[other]
+        and station.belongs_to(cluster)
+        and station.is_unused()
+    }
+
     stations.push(Station(id, sensor, plan.size, conditions.max_delay, edit fault_rng))
   }
 
-  for id in 0..plan.size {
-    stations[id].broadcast(cluster.nodes[id].first_message(), edit cluster, edit fault_rng)
-  }
-
+  send_first_messages(edit stations, edit cluster, edit fault_rng)
   network = Network(conditions, random.stream(seed, 0))
   var simulation = Simulation { cluster, stations, network, fault_rng }
   simulation.note_who_finished()
   simulation
+}
+
+fn send_first_messages(edit stations: [Station], edit cluster: Cluster, edit rng: random.Rng) {
+  proved require stations.size == cluster.plan.size
+  proved require every id, station in stations {
+    station.id == id
+      and station.belongs_to(cluster)
+      and station.is_unused()
+      and cluster.nodes[id].is_starting()
+  }
+
+  claim cluster.continues(old cluster)
+  claim every id, station in stations {
+    station.has_only_sent_since((old stations)[id])
+      and station.forges_nothing(cluster)
+      and station.withholds_nothing(cluster)
+  }
+
+  for id in 0..stations.size {
+    invariant cluster.continues(old cluster)
+    invariant every other in 0..id {
+      stations[other].has_only_sent_since((old stations)[other])
+        and stations[other].forges_nothing(cluster)
+        and stations[other].withholds_nothing(cluster)
+    }
+
+    invariant every other in id..stations.size {
+      identical(stations[other], (old stations)[other]) and cluster.nodes[other].is_starting()
+    }
+
+    stations[id].broadcast(cluster.nodes[id].first_message(), edit cluster, edit rng)
+  }
 }
 
 // Runs until every honest node has finished, or else until the deadline.
@@ -135,6 +186,9 @@ pub fn Simulation.run(edit self, deadline: Int?) {
 pub fn Simulation.agreement(self) -> Range? {
   claim (result is not none) == @all_honest_finished()
 
+  // There's always agreement, unless a link between honest nodes still has a message to resend.
+  claim if @honest_links_are_drained() { result is not none }
+
   // It's just wide enough for their final values.
   claim if result is some(range) {
     @is_honest_final(range.low) and @is_honest_final(range.high) and every value: Reading {
@@ -147,6 +201,10 @@ pub fn Simulation.agreement(self) -> Range? {
     range.high - range.low <= @cluster.plan.tolerance
       and @is_among_honest_readings(range.low)
       and @is_among_honest_readings(range.high)
+  }
+
+  prove if @honest_links_are_drained() { @cluster.is_caught_up() } by {
+    drained_links_catch_up(self)
   }
 
   if not @cluster.is_finished() { return none }

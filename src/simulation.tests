@@ -1,7 +1,6 @@
 import ./ballot { NodeId }
 import ./fault { Fault }
 import ./network { Percent }
-import ./node { Message }
 import ./reading { Reading, max_reading }
 import ./round { Topic }
 

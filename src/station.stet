@@ -32,6 +32,10 @@ pub spec fn Station.belongs_to(self, cluster: Cluster) -> Bool {
     and cluster.faulty[@id] == not @is_honest()
 }
 
+pub spec fn Station.is_unused(self) -> Bool {
+  every link in @links { link.queued == [] and link.handed_over == [] }
+}
+
 // Whether this is the same station as an earlier one.
 pub spec fn Station.continues(self, earlier: Station) -> Bool {
   @id == earlier.id
@@ -57,6 +61,25 @@ pub spec fn Station.forges_nothing(self, cluster: Cluster) -> Bool {
   every link in @links, message in link.queued { cluster.can_say(@id, message) }
 }
 
+// Whether this is an honest station whose node has said something that isn't yet queued for every
+// peer, or that the node hasn't heard itself.
+pub spec fn Station.withholds(self, message: Message, cluster: Cluster) -> Bool {
+  node = cluster.nodes.get(@id) else return false
+  is_queued = every peer, link in @links { peer == @id or link.queued.has(message) }
+  @is_honest() and node.has_said(message) and not (is_queued and node.has_heard(@id, message))
+}
+
+pub spec fn Station.withholds_nothing(self, cluster: Cluster) -> Bool {
+  every message: Message { not @withholds(message, cluster) }
+}
+
+// Whether this station's node has heard all that its links have handed over from honest peers.
+pub spec fn Station.has_passed_on_all(self, cluster: Cluster) -> Bool {
+  @belongs_to(cluster) and every peer, link in @links, message in link.handed_over {
+    cluster.faulty[peer] or cluster.nodes[@id].has_heard(peer, message)
+  }
+}
+
 pub fn Station.new(
   id: NodeId,
   sensor: Sensor,
@@ -66,7 +89,7 @@ pub fn Station.new(
 ) -> Station {
   require id < size
   claim result.id == id and result.sensor == sensor and result.links.size == size
-  claim every link in result.links { link.queued == [] and link.handed_over == [] }
+  claim result.is_unused()
 
   // A packet has room for two rounds of a node's messages, and an answer has time to come back.
   link = Link(window: 4 * (size + 1), resend_after: 2 * max_delay + 1)
@@ -110,12 +133,14 @@ pub fn Station.send_packets(edit self, edit network: Network) {
 pub fn Station.receive(edit self, envelope: Envelope, edit cluster: Cluster, edit rng: random.Rng) {
   proved require @belongs_to(cluster) and envelope.from < @links.size
   proved require @forges_nothing(cluster)
+    and @withholds_nothing(cluster)
+    and @has_passed_on_all(cluster)
   proved require every message in envelope.packet.messages {
     cluster.can_say(envelope.from, message)
   }
 
   claim @continues(old self) and cluster.has_advanced(@id, old cluster)
-  claim @forges_nothing(cluster)
+  claim @forges_nothing(cluster) and @withholds_nothing(cluster) and @has_passed_on_all(cluster)
   claim every peer, link in @links {
     peer == envelope.from or link.has_only_sent_since((old @links)[peer])
   }
@@ -131,9 +156,11 @@ pub fn Station.receive(edit self, envelope: Envelope, edit cluster: Cluster, edi
   Envelope { from, packet, .. } = envelope
   messages = @links[from].receive(packet)
   spec received = self
-  for message in messages {
+  for at, message in messages {
     invariant @has_only_sent_since(received) and cluster.has_advanced(@id, old cluster)
-    invariant @forges_nothing(cluster)
+    invariant @forges_nothing(cluster) and @withholds_nothing(cluster)
+    invariant cluster.faulty[from]
+      or every done in messages[..at] { cluster.nodes[@id].has_heard(from, done) }
 
     @hear(from, message, edit cluster, edit rng)
   }
@@ -146,17 +173,20 @@ fn Station.hear(
   edit cluster: Cluster,
   edit rng: random.Rng,
 ) {
-  proved require @belongs_to(cluster)
-    and @forges_nothing(cluster)
-    and cluster.can_say(from, message)
+  proved require @belongs_to(cluster) and cluster.can_say(from, message)
+  proved require @forges_nothing(cluster) and @withholds_nothing(cluster)
   claim @has_only_sent_since(old self) and cluster.has_advanced(@id, old cluster)
-  claim @forges_nothing(cluster)
+  claim @forges_nothing(cluster) and @withholds_nothing(cluster)
+  claim cluster.faulty[from] or cluster.nodes[@id].has_heard(from, message)
 
   replies = cluster.deliver(from, @id, message)
-  for reply in replies {
-    invariant @has_only_sent_since(old self) and cluster.has_advanced(@id, old cluster)
+  spec delivered = cluster
+  for at, reply in replies {
+    invariant @has_only_sent_since(old self) and cluster.has_advanced(@id, delivered)
     invariant @forges_nothing(cluster)
-    invariant every other in replies { cluster.can_say(@id, other) }
+    invariant every said: Message {
+      if @withholds(said, cluster) { replies[at..].has(said) }
+    }
 
     @broadcast(reply, edit cluster, edit rng)
   }
@@ -167,17 +197,56 @@ pub fn Station.broadcast(edit self, first: Message, edit cluster: Cluster, edit 
   proved require @belongs_to(cluster) and @forges_nothing(cluster) and cluster.can_say(@id, first)
   claim @has_only_sent_since(old self) and cluster.has_advanced(@id, old cluster)
   claim @forges_nothing(cluster)
+  claim every message: Message {
+    if @withholds(message, cluster) {
+      message != first and (old self).withholds(message, old cluster)
+    }
+  }
 
   var unsent = Deque<Message>()
   unsent.push_back(first)
   while unsent.pop_front() is some(message) {
     invariant @has_only_sent_since(old self) and cluster.has_advanced(@id, old cluster)
     invariant @forges_nothing(cluster)
-    invariant every waiting in unsent { cluster.can_say(@id, waiting) }
+    invariant every said in unsent { cluster.can_say(@id, said) }
+    invariant every said: Message {
+      if @withholds(said, cluster) {
+        unsent.items().has(said) or (said != first and (old self).withholds(said, old cluster))
+      }
+    }
 
-    @tell_peers(message, edit rng)
-    for reply in cluster.deliver(@id, @id, message) { unsent.push_back(reply) }
+    spec waiting = unsent.items()
+    replies = @say(message, edit cluster, edit rng)
+    for at, reply in replies {
+      invariant unsent.items() == waiting + replies[..at]
+
+      unsent.push_back(reply)
+    }
+
+    prove every said: Message {
+      unsent.items().has(said) == (waiting.has(said) or replies.has(said))
+    }
   }
+}
+
+// Returns the node's replies to its own message.
+fn Station.say(
+  edit self,
+  message: Message,
+  edit cluster: Cluster,
+  edit rng: random.Rng,
+) -> List<Message> {
+  proved require @belongs_to(cluster) and @forges_nothing(cluster) and cluster.can_say(@id, message)
+  claim @has_only_sent_since(old self) and cluster.has_advanced(@id, old cluster)
+  claim @forges_nothing(cluster) and every reply in result { cluster.can_say(@id, reply) }
+  claim every said: Message {
+    if @withholds(said, cluster) {
+      result.has(said) or (said != message and (old self).withholds(said, old cluster))
+    }
+  }
+
+  @tell_peers(message, edit rng)
+  cluster.deliver(@id, @id, message)
 }
 
 fn Station.tell_peers(edit self, message: Message, edit rng: random.Rng) {
