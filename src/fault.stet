@@ -47,7 +47,7 @@ fn random_message(honest: Message, size: ClusterSize, edit rng: random.Rng) -> M
   origin = rng.between(0, size)
   topics: [Topic; 4] = [:value, :echo(origin), :vouch(origin), :estimate]
   Message {
-    round: rng.between(0, honest.round + 2),
+    round: Size.of(rng.between(0, honest.round + 2)) else panic("a plan has under 64 rounds"),
     topic: topics[rng.below(topics.size)],
     value: Amount.units(rng.between(-max_reading.units, max_reading.units)),
   }

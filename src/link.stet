@@ -106,7 +106,7 @@ pub fn Link.tick(edit self) -> Packet? {
   has_news = @acknowledged + messages.size > @sent
   if not (has_news or @owes_acknowledgment or @ticks_waited >= @resend_after) { return none }
 
-  @sent = @acknowledged + messages.size
+  @sent = message_count(@acknowledged + messages.size)
   @owes_acknowledgment = false
   @ticks_waited = 0
   Packet { first: @acknowledged, messages: copy messages, received: @received }
@@ -149,7 +149,9 @@ pub fn Link.receive(edit self, packet: Packet) -> List<Message> {
 
   seen = @received - packet.first
   if seen >= packet.messages.size { return [] }
-  @received += packet.messages.size - seen
+  @received = message_count(packet.first + packet.messages.size)
   @handed_over = proof_only(@handed_over + packet.messages[seen..])
   copy packet.messages[seen..]
 }
+
+fn message_count(count: Int) -> Size { Size.of(count) else panic("no link carries 2^56 messages") }

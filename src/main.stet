@@ -2,6 +2,8 @@
 //
 // Exits with 0 if the honest nodes agreed, with 1 if the deadline came first, and with 2 if the
 // command line is wrong.
+must only panic explicitly
+
 import cli
 import io
 import system

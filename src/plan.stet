@@ -28,11 +28,13 @@ pub type Plan {
 
 pub fn Plan.new(size: ClusterSize, span: Span, tolerance: Tolerance) -> Plan {
   claim result.size == size and result.span == span and result.tolerance == tolerance
+  claim result.rounds < 64
 
   var rounds = 1, gap = span.units.ceil_div(2)
   while gap > tolerance.units {
     // This is how wide the gap could still be, after the rounds that have been counted.
     invariant rounds >= 1 and gap == halved(span.units, rounds)
+    invariant rounds < 64 and gap <= 1 << (63 - rounds)
 
     gap = gap.ceil_div(2)
     rounds += 1

@@ -184,6 +184,7 @@ pub fn Simulation.run(edit self, deadline: Int?) {
 
 // The range of the honest nodes' final values, once they all have one.
 pub fn Simulation.agreement(self) -> Range? {
+  claim never panics
   claim (result is not none) == @all_honest_finished()
 
   // There's always agreement, unless a link between honest nodes still has a message to resend.
@@ -210,6 +211,7 @@ pub fn Simulation.agreement(self) -> Range? {
   if not @cluster.is_finished() { return none }
   finals = @cluster.final_values()
   values = finals.filter_map(final => final)
+  prove any id, is_faulty in @cluster.faulty { not is_faulty and finals[id] is not none }
   (some(low), some(high)) = (values.min(), values.max()) else panic("most nodes are honest")
   prove finals.has(low) and finals.has(high)
   prove every id, node in @cluster.nodes {

@@ -4,7 +4,7 @@ import random
 import ./ballot { ClusterSize, NodeId }
 import ./cluster { Cluster }
 import ./fault { Fault }
-import ./link { Link }
+import ./link { Link, Positive }
 import ./network { Delay, Envelope, Network }
 import ./node { Message }
 import ./reading { Reading }
@@ -92,7 +92,8 @@ pub fn Station.new(
   claim result.is_unused()
 
   // A packet has room for two rounds of a node's messages, and an answer has time to come back.
-  link = Link(window: 4 * (size + 1), resend_after: 2 * max_delay + 1)
+  window = Positive.of(4 * (size + 1)) else panic("that many nodes wouldn't fit in memory")
+  link = Link(window, resend_after: 2 * max_delay + 1)
 
   crashes_at = crash_time(sensor.fault, max_delay, edit rng)
   Station { id, sensor, crashes_at, links: List.filled(size, link) }
@@ -110,6 +111,8 @@ fn crash_time(fault: Fault?, max_delay: Delay, edit rng: random.Rng) -> Int? {
 pub fn Station.is_up(self, now: Int) -> Bool { @crashes_at is not some(tick) or now < tick }
 
 pub fn Station.note_if_finished(edit self, cluster: Cluster, now: Int) {
+  require @id < cluster.nodes.size
+
   if @finished_at is none and cluster.nodes[@id].final_value() is not none { @finished_at = now }
 }
 
