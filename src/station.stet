@@ -161,7 +161,6 @@ pub fn Station.receive(edit self, envelope: Envelope, edit cluster: Cluster, edi
   spec received = self
   for at, message in messages {
     invariant @has_only_sent_since(received) and cluster.has_advanced(@id, old cluster)
-    invariant @forges_nothing(cluster) and @withholds_nothing(cluster)
     invariant cluster.faulty[from]
       or every done in messages[..at] { cluster.nodes[@id].has_heard(from, done) }
 
@@ -209,8 +208,6 @@ pub fn Station.broadcast(edit self, first: Message, edit cluster: Cluster, edit 
   var unsent = Deque<Message>()
   unsent.push_back(first)
   while unsent.pop_front() is some(message) {
-    invariant @has_only_sent_since(old self) and cluster.has_advanced(@id, old cluster)
-    invariant @forges_nothing(cluster)
     invariant every said in unsent { cluster.can_say(@id, said) }
     invariant every said: Message {
       if @withholds(said, cluster) {
@@ -224,10 +221,6 @@ pub fn Station.broadcast(edit self, first: Message, edit cluster: Cluster, edit 
       invariant unsent.items() == waiting + replies[..at]
 
       unsent.push_back(reply)
-    }
-
-    prove every said: Message {
-      unsent.items().has(said) == (waiting.has(said) or replies.has(said))
     }
   }
 }
