@@ -16,6 +16,7 @@ While fewer than a third of the nodes are faulty:
 3. Every honest node finishes once enough messages get through.
 4. A repeated or stale message never counts as another voice.
 5. A node never changes its final value once it has one.
+6. The verdict is "Agreed", and the exit code 0, only once every honest node has finished.
 
 ## Other rules
 - A reading has at most six decimal places, and is within a trillion of zero. One with more places
@@ -29,4 +30,5 @@ While fewer than a third of the nodes are faulty:
 - A node that has finished goes on answering its peers. The run ends when every honest one has.
 - A node hears its own messages at once, and they're never lost.
 - `--loss 100` is refused without a `--deadline`, since that run would never end.
-- If the deadline comes first, the verdict is "Do not dose", even if some nodes have finished.
+- If the deadline comes first, the verdict is "Do not dose", even if some nodes have finished. A
+  node that finishes on the deadline's own tick is in time.

@@ -34,7 +34,7 @@ The first table shows the honest nodes' values after each round. Only `--toleran
 | `:dead` | never says anything |
 | `:crash` | follows the rules, and then stops for good, early in the run |
 | `:stuck` | gives that reading as its value in every round |
-| `:two-faced` | tells half its peers the lowest possible value, and half the highest |
+| `:two-faced` | tells nodes 1, 3, 5 and so on the lowest possible value, and the rest the highest |
 | `:parrot` | says that reading on every topic, repeats itself, and replays it in old rounds |
 | `:babble` | adds random messages, some about rounds and nodes that don't exist |
 
@@ -64,13 +64,14 @@ With n nodes, f is the most that are fewer than a third, and a quorum is n - f. 
 
 Each round at least halves the gap between honest nodes, so they stop after enough rounds to halve
 the span down to the tolerance (src/plan.stet). Messages are sent again until they're acknowledged
-(src/link.stet). src/node.stet puts the rounds together, and src/simulation.stet runs the nodes.
+(src/link.stet). src/node.stet puts the rounds together, src/station.stet joins a node to its links,
+and src/simulation.stet runs them all.
 
 ## What's proved
 These hold for any number of nodes with fewer than a third faulty, for anything that the faulty ones
-send, and however messages are lost, reordered or repeated. They're stated in src/cluster.stet and
-src/node.stet, and argued in src/proofs/.
+send, and however messages are lost, reordered or repeated. The longer arguments are in src/proofs/.
 
+**The nodes** (src/cluster.stet, src/node.stet)
 - An honest node's final value is within the range of the honest starting readings.
 - Any two honest nodes' final values are within the tolerance of each other.
 - Once all that the honest nodes have said has reached every honest node, they have all finished.
@@ -80,8 +81,36 @@ src/node.stet, and argued in src/proofs/.
 - A cluster is refused just when a third or more of its nodes are faulty, or its honest readings
   differ by more than the span.
 
-The proofs take it that nobody can pose as an honest node. The simulation checks that on every
-delivery, as it runs.
+**Retransmission** (src/link.stet, src/station.stet, src/simulation.stet)
+- A link hands over what was queued at its other end, once and in order, with no gaps. A message is
+  kept for resending until it really has been handed over.
+- A link that has a message waiting sends the oldest one within a fixed number of ticks. When a
+  packet arrives, all its new messages are handed over, and the link's next tick acknowledges them.
+- All that an honest node says is queued for every peer, and a node hears all that its links hand
+  over from honest peers.
+- So the honest nodes have all finished, unless a link between two of them has a message to resend.
+- Nobody poses as an honest node: what's delivered in its name, it really said.
 
-These are only tested: that retransmission does get the messages through, the simulated network and
-the liars' tactics, reading the command line, printing the report, and that nothing panics.
+**The command** (src/main.stet, src/simulation.stet, src/report.stet)
+- The run that's reported has the readings, faults, tolerance and span that were read from the
+  command line, and its network is set to the loss, repeats and delay that were.
+- A run ends with an honest node unfinished only at the deadline, and never goes past that.
+- A run's verdict is "Agreed", and its exit code 0, just when every honest node has finished.
+  Otherwise they're "Do not dose" and 1.
+- The agreed range runs from the lowest honest final value to the highest. It lies within the honest
+  readings, and is no wider than the tolerance.
+- The program's own code never indexes out of range, overflows a reading or breaks a precondition.
+  That leaves out its libraries, running out of memory, and a count of ticks, packets, messages,
+  rounds or nodes that passes 2^53.
+
+## Where the proofs stop
+It isn't proved that a run ends. The proofs show that each packet makes progress, and that the nodes
+have finished once there's nothing left to resend. That the simulation ticks every link, and that
+enough of their packets reach the other end, is only tested, with up to 99 in 100 lost.
+
+These are only tested too:
+- that the network loses, repeats and delays packets as much as it's set to, and that the seed
+  decides the run
+- the liars' tactics, that their lies reach the honest nodes, and that a crashed node falls silent
+- reading the options and the readings from text, and the defaults
+- the report's tables and finishing times, how its numbers are written, and printing it

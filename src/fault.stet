@@ -10,7 +10,7 @@ pub table Fault | word: Str {
   dead          | "dead"  // It never says anything.
   crash         | "crash"  // It follows the rules, and then stops for good.
   stuck         | "stuck"  // It gives its first reading as its value in every round.
-  two_faced     | "two-faced"  // It tells half its peers the lowest value, and half the highest.
+  two_faced     | "two-faced"  // It tells peers the lowest or the highest value, by turns.
   parrot        | "parrot"  // It says its reading on every topic, over and over, and for old rounds.
   babble        | "babble"  // It adds random messages, some about rounds and nodes that don't exist.
 }

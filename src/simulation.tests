@@ -1,7 +1,7 @@
 import ./ballot { NodeId }
 import ./fault { Fault }
 import ./network { Percent }
-import ./reading { Reading, max_reading }
+import ./reading { Amount, Reading, max_reading }
 import ./round { Topic }
 
 const rough = Conditions { loss: 30, repeat: 20, max_delay: 5 }
@@ -191,6 +191,29 @@ test "a run is as slow, as lossy and as repetitive as its network" {
 test "nodes finish though 99 packets in 100 are lost" {
   sensors = honest([1, 5, 9, 13])
   expect_agreement(sensors, simulated(sensors, Conditions { loss: 99 }).cluster.final_values())
+}
+
+// Nodes would finish even if the simulation neglected a link, since they bear a faulty peer.
+test "every node hears every other one out, and then the network falls quiet" {
+  size = each(2, 4, 7, 13)
+  sensors = List.filled_by(size, id => Sensor { reading: Amount(id) })
+  var simulation = Simulation(Plan(size, 14, 7), sensors, rough, 1)
+  var sent = List<Int>()
+  for _ in 0..400 {
+    simulation.send_packets()
+    simulation.receive_packets()
+    sent.push(simulation.network.traffic.sent)
+  }
+
+  expect sent[300] == sent[399]
+  for node in simulation.cluster.nodes {
+    round = node.rounds[0]
+    expect not round.estimates.votes.has(none)
+    for origin, check in round.checks {
+      expect check.echoes.support(sensors[origin].reading) == size
+      expect check.vouches.support(sensors[origin].reading) == size
+    }
+  }
 }
 
 test "nobody makes up a value if nothing gets through" {

@@ -108,7 +108,11 @@ fn crash_time(fault: Fault?, max_delay: Delay, edit rng: random.Rng) -> Int? {
   }
 }
 
-pub fn Station.is_up(self, now: Int) -> Bool { @crashes_at is not some(tick) or now < tick }
+pub fn Station.is_up(self, now: Int) -> Bool {
+  claim if @is_honest() { result }
+
+  @crashes_at is not some(tick) or now < tick
+}
 
 pub fn Station.note_if_finished(edit self, cluster: Cluster, now: Int) {
   require @id < cluster.nodes.size
