@@ -84,8 +84,8 @@ send, and however messages are lost, reordered or repeated. The longer arguments
 **Retransmission** (src/link.stet, src/station.stet, src/simulation.stet)
 - A link hands over what was queued at its other end, once and in order, with no gaps. A message is
   kept for resending until it really has been handed over.
-- A link that has a message waiting sends the oldest one within a fixed number of ticks. When a
-  packet arrives, all its new messages are handed over, and the link's next tick acknowledges them.
+- A link that has a message waiting sends the oldest one within a fixed number of ticks. Given a
+  packet, a link hands over all its new messages, and acknowledges them at its next tick.
 - All that an honest node says is queued for every peer, and a node hears all that its links hand
   over from honest peers.
 - So the honest nodes have all finished, unless a link between two of them has a message to resend.
@@ -104,13 +104,13 @@ send, and however messages are lost, reordered or repeated. The longer arguments
   rounds or nodes that passes 2^53.
 
 ## Where the proofs stop
-It isn't proved that a run ends. The proofs show that each packet makes progress, and that the nodes
-have finished once there's nothing left to resend. That the simulation ticks every link, and that
-enough of their packets reach the other end, is only tested, with up to 99 in 100 lost.
+It isn't proved that a run ends. The proofs show that a link wastes no packet that it's given, and
+that the nodes have finished once there's nothing left to resend. That the simulation ticks every
+link, and gives enough of its packets to the other end, is only tested, with up to 99 in 100 lost.
 
 These are only tested too:
 - that the network loses, repeats and delays packets as much as it's set to, and that the seed
   decides the run
 - the liars' tactics, that their lies reach the honest nodes, and that a crashed node falls silent
-- reading the options and the readings from text, and the defaults
+- reading the options and the readings from text, the defaults, and that a valid command is accepted
 - the report's tables and finishing times, how its numbers are written, and printing it
