@@ -94,6 +94,23 @@ test "the verdict waits for the last honest node, which may finish on the deadli
   })
 }
 
+// The rows of the report's first table, without its headings.
+fn round_rows(stdout: Str) -> List<Str> {
+  lines = stdout.lines()[3..]
+  copy lines[..lines.find("") else lines.size]
+}
+
+test "a deadline doesn't make nodes that are apart look as if they agreed" with scenarios {
+  with_tool(() => {
+    // Nodes 2 and 3 have 6.4 by tick 35, and node 1 gets 7.1 at tick 40.
+    apart = "-t 1 --span 2 --loss 60 --seed 6 6.2 6.4 7.8 14:stuck"
+    start = "start  6.2     7.8      1.6"
+    expect round_rows(run_command("--deadline 35 {apart}").stdout) == [start]
+    expect round_rows(run_command("--deadline 40 {apart}").stdout)
+      == [start, "1      6.4     7.1      0.7"]
+  })
+}
+
 const four_sensors: List<Sensor> = [
   Sensor { reading: 6.2 },
   Sensor { reading: 14, fault: :parrot },
