@@ -179,6 +179,18 @@ pub fn Cluster.is_finished(self) -> Bool {
 
 // The range of the honest nodes' values after this many rounds, among those that have got that far.
 pub fn Cluster.honest_range(self, rounds: Size) -> Range? {
+  claim (result is not none)
+    == every id, node in @nodes { @faulty[id] or node.value_after(rounds) is not none }
+
+  // It leaves out no honest node, and is just wide enough for them.
+  claim if result is some(range) {
+    (every id, node in @nodes {
+      @faulty[id] or (node.value_after(rounds) is some(value) and range.has(value))
+    })
+      and (any id, node in @nodes { not @faulty[id] and node.value_after(rounds) == range.low })
+      and (any id, node in @nodes { not @faulty[id] and node.value_after(rounds) == range.high })
+  }
+
   var values = List<Reading>()
   for id, node in @nodes {
     if not @faulty[id] and node.value_after(rounds) is some(value) { values.push(value) }

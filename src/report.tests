@@ -63,3 +63,42 @@ test "a crash is only reported once it has happened" {
   simulation.run(deadline: tick)
   expect report(simulation).contains("faulty: crashed at tick {tick}\n")
 }
+
+// Reads the table of rounds back, with an entry for each round that it covers.
+fn rounds_shown(cluster: Cluster) -> List<(Int, List<Amount>)> {
+  var rounds = List<(Int, List<Amount>)>()
+  for line in progress(cluster).lines()[1..] {
+    words = line.words().list()
+    label = words[0].replace("start", "0")
+    ends = label.split('-').map(end => end.to_int() else panic("a round is a number"))
+    amounts = words[1..].map(word => Amount.read(word) else panic("a value is a number"))
+    for round in ends[0]..=ends[ends.size - 1] { rounds.push((round, amounts)) }
+  }
+
+  rounds
+}
+
+test "at every tick, the table has just the rounds that all the honest nodes have ended" (
+  fault: Fault,
+  seed: u64,
+) {
+  readings: List<Sensor> = [
+    Sensor { reading: 0 },
+    Sensor { reading: 6, fault },
+    Sensor { reading: 5 },
+    Sensor { reading: 14 },
+  ]
+
+  var simulation = Simulation(Plan(4, 14, 2), readings, Conditions { loss: 60 }, seed)
+  loop {
+    var ended = List<(Int, List<Amount>)>()
+    for round in 0..=3 {
+      values = [0, 2, 3].filter_map(id => simulation.cluster.nodes[id].value_after(round)).sorted()
+      if values is [low, _, high] { ended.push((round, [low, high, high - low])) }
+    }
+
+    expect rounds_shown(simulation.cluster) == ended
+    if simulation.cluster.is_finished() { break }
+    simulation.run(deadline: simulation.now + 1)
+  }
+}
