@@ -28,6 +28,8 @@ While fewer than a third of the nodes are faulty:
   they seem to agree, since a node can't tell that from a lie.
 - A faulty node's reading may be outside the span.
 - A node that has finished goes on answering its peers. The run ends when every honest one has.
+- A node that lags can end a round on its peers' values, before it has ended the one before. So even
+  a run that agrees may have a round with no row in the table.
 - A node hears its own messages at once, and they're never lost.
 - `--loss 100` is refused without a `--deadline`, since that run would never end.
 - If the deadline comes first, the verdict is "Do not dose", even if some nodes have finished. A

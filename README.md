@@ -25,7 +25,8 @@ and repeats their messages.
     220 ticks, 439 packets: 260 lost, 21 repeated.
     Agreed on 7.1.
 
-The first table shows the honest nodes' values after each round. Only `--tolerance` is required:
+The first table shows the honest nodes' values after each round that all of them have ended. Only
+`--tolerance` is required:
 
     $ tmp/main -t 0.01 7.1 7.4 6.9 7.25 7 12:crash 7:two-faced
 

@@ -177,7 +177,7 @@ pub fn Cluster.is_finished(self) -> Bool {
   true
 }
 
-// The range of the honest nodes' values after this many rounds, among those that have got that far.
+// The range of the honest nodes' values after this many rounds, once they all have one.
 pub fn Cluster.honest_range(self, rounds: Size) -> Range? {
   claim (result is not none)
     == every id, node in @nodes { @faulty[id] or node.value_after(rounds) is not none }
@@ -193,8 +193,19 @@ pub fn Cluster.honest_range(self, rounds: Size) -> Range? {
 
   var values = List<Reading>()
   for id, node in @nodes {
-    if not @faulty[id] and node.value_after(rounds) is some(value) { values.push(value) }
+    invariant every other in 0..id {
+      @faulty[other] or (@nodes[other].value_after(rounds) is some(value) and values.has(value))
+    }
+
+    invariant every value in values {
+      any other in 0..id {
+        not @faulty[other] and @nodes[other].value_after(rounds) == value
+      }
+    }
+
+    if not @faulty[id] { values.push(try node.value_after(rounds)) }
   }
 
+  prove any is_faulty in @faulty { not is_faulty }
   Range { low: try values.min(), high: try values.max() }
 }

@@ -62,7 +62,7 @@ test "one node's final value is no agreement" with scenarios {
       start  6.2     7.8      1.6
       1      7.1     7.8      0.7
       2      7.1     7.45     0.35
-      3-5    7.1     7.1      0
+      3-4    7.1     7.1      0
 
       node  reading  final  status
       1     6.2      7.1    finished at tick 204
@@ -108,6 +108,17 @@ test "a deadline doesn't make nodes that are apart look as if they agreed" with 
     expect round_rows(run_command("--deadline 35 {apart}").stdout) == [start]
     expect round_rows(run_command("--deadline 40 {apart}").stdout)
       == [start, "1      6.4     7.1      0.7"]
+  })
+}
+
+test "a round that a node skipped has no row, even if the run agrees" with scenarios {
+  with_tool(() => {
+    // Node 1 ends round 5 on its peers' values, before it has heard enough to end round 4.
+    run = run_command(
+      "-t 0.5 --span 14 --loss 90 --repeat 0 --max-delay 1 --seed 2656 0 14 5 6:babble"
+    )
+    expect run.exit_code == 0
+    expect round_rows(run.stdout).map(row => row.cut(' ').0) == ["start", "1-3", "5"]
   })
 }
 

@@ -28,7 +28,8 @@ fn heading(simulation: Simulation) -> Text {
     + "{plan.rounds.with_noun("round", "rounds")}.\n"
 }
 
-// Shows the honest values after each round. Rounds in a row that end alike share a line.
+// Shows the honest values after each round that every honest node has ended. Rounds in a row that
+// end alike share a line.
 fn progress(cluster: Cluster) -> Text {
   var rows: List<List<Text>> = [["round", "lowest", "highest", "gap"]]
   var first = 0
