@@ -98,11 +98,13 @@ fn set_up(options: Options) -> Simulation {
 }
 
 fn main() -> u8 {
-  // It only reports on the run that was asked for, and doesn't cut that short.
+  // It only reports on the run that was asked for, and neither cuts that short nor lets it go past
+  // the deadline.
   claim before report(simulation) {
     any cli.read<Options>(_, _, _, _, _) returned options {
       is_as_asked(simulation, options)
         and (simulation.all_honest_finished() or options.deadline == simulation.now)
+        and (options.deadline is not some(last) or simulation.now <= last)
     }
   }
 
