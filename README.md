@@ -107,7 +107,8 @@ send, and however messages are lost, reordered or repeated. The longer arguments
 ## Where the proofs stop
 It isn't proved that a run ends. The proofs show that a link wastes no packet that it's given, and
 that the nodes have finished once there's nothing left to resend. That the simulation ticks every
-link, and gives enough of its packets to the other end, is only tested, with up to 99 in 100 lost.
+link, and gives enough of its packets to the other end, is only tested, with up to 100 nodes, and in
+a small cluster with up to 99 packets in 100 lost.
 
 These are only tested too:
 - that the network loses, repeats and delays packets as much as it's set to, and that the seed

@@ -27,6 +27,15 @@ liars="1:crash 1:dead 9:stuck 9:stuck 9:two-faced 9:two-faced 9:parrot 9:parrot 
 grep -q 'run 61 rounds' out
 expect_agreement 21 -1000000000000 1000000000000 0.000001
 
+# With as many dead nodes as the rules bear, a quorum needs all the rest, so the run only ends if
+# every link between them works. The dead take three places, so that any two nodes are both alive in
+# one of these runs.
+for first_dead in 1 34 67; do
+  sensors=$(seq 100 | sed "$first_dead,$((first_dead + 32))s/$/:dead/")
+  "$PROGRAM" -t 50 --span 100 --deadline 5000 $sensors > out || { cat out; exit 1; }
+  expect_agreement 67 1 100 50
+done
+
 code=0
 "$PROGRAM" -t 0.01 --loss 100 --deadline 1000 7 7 7 7 > out || code=$?
 [ "$code" = 1 ]
