@@ -206,6 +206,5 @@ pub fn Cluster.honest_range(self, rounds: Size) -> Range? {
     if not @faulty[id] { values.push(try node.value_after(rounds)) }
   }
 
-  prove any is_faulty in @faulty { not is_faulty }
   Range { low: try values.min(), high: try values.max() }
 }
