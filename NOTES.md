@@ -7,6 +7,9 @@
   node that came back with its memory would be the same as one whose messages were lost for a while.
 - **Can a liar pose as another node?** It's taken that it can't: a node knows which wire a message
   came in on. Without that, one liar could be every voice, and no rules could help.
+- **How many nodes is "several"?** It's taken to be up to a few dozen, and there's no limit. A large
+  cluster with long delays is slow, and may run out of memory (the README has figures). The
+  alternative is to refuse such runs, or to rework the simulation for them.
 
 ## Rules that must always hold
 While fewer than a third of the nodes are faulty:

@@ -50,8 +50,11 @@ The first table shows the honest nodes' values after each round that all of them
 | `--deadline` | give up after this many ticks | never |
 
 It exits with 0 if the honest nodes agreed, with 1 if the deadline came first, and with 2 if the
-command line is refused. Every node checks every peer with every other, so the cost grows steeply:
-31 nodes take about half a second, and 100 take about half a minute and 1.5 GB.
+command line is refused.
+
+Every node checks every peer with every other, so the cost grows steeply. On the default network, 31
+nodes take about half a second, and 100 take about half a minute and 1.5 GB. Long delays cost more.
+With `--max-delay 1000`, 100 nodes need 7 GB or more, and 31 nodes at `--loss 99` take two minutes.
 
 ## The rules that a node follows
 With n nodes, f is the most that are fewer than a third, and a quorum is n - f. In each round:
@@ -100,6 +103,8 @@ send, and however messages are lost, reordered or repeated. The longer arguments
   Otherwise they're "Do not dose" and 1.
 - The agreed range runs from the lowest honest final value to the highest. It lies within the honest
   readings, and is no wider than the tolerance.
+- A round's range, for the first table, runs from the lowest honest value to the highest, and leaves
+  out no honest node.
 - The program's own code never indexes out of range, overflows a reading or breaks a precondition.
   That leaves out its libraries, running out of memory, and a count of ticks, packets, messages,
   rounds or nodes that passes 2^53.
@@ -115,4 +120,5 @@ These are only tested too:
   decides the run
 - the liars' tactics, that their lies reach the honest nodes, and that a crashed node falls silent
 - reading the options and the readings from text, the defaults, and that a valid command is accepted
-- the report's tables and finishing times, how its numbers are written, and printing it
+- the report's text: that the verdict's line gives the agreed range, the tables, the finishing
+  times, how numbers are written, and printing it
