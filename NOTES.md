@@ -1,15 +1,8 @@
 # Notes
 
 ## Open questions about the spec
-- **Is a sensor that has drifted, but follows the rules, honest?** It's taken to be. Its reading
-  then widens the honest range. Mark it `stuck` to count it as faulty.
-- **May a crashed node come back?** Here it never does, and it counts as one of the faulty nodes. A
-  node that came back with its memory would be the same as one whose messages were lost for a while.
-- **Can a liar pose as another node?** It's taken that it can't: a node knows which wire a message
-  came in on. Without that, one liar could be every voice, and no rules could help.
-- **How many nodes is "several"?** It's taken to be up to a few dozen, and there's no limit. A large
-  cluster with long delays is slow, and may run out of memory (the README has figures). The
-  alternative is to refuse such runs, or to rework the simulation for them.
+- **In a log, is a fault with no reading, such as `:stuck`, an empty reading?** It's taken to be a
+  bad reading, as it is on the command line, and the log is refused. Only an empty cell is empty.
 
 ## Rules that must always hold
 While fewer than a third of the nodes are faulty:
@@ -21,7 +14,19 @@ While fewer than a third of the nodes are faulty:
 5. A node never changes its final value once it has one.
 6. The verdict is "Agreed", and the exit code 0, only once every honest node has finished.
 
+In a log:
+
+7. Nothing sent during one sample counts in another, whoever sent it and however late it arrives.
+8. Each sample keeps every rule of a single run, with its own honest nodes and readings. The exit
+   code is 0 only if every sample agreed.
+9. `--drift` adds the `Check` lines, and changes nothing else.
+
 ## Other rules
+- A sensor that has drifted, but follows the rules, is honest, and its reading widens the honest
+  range. Mark it `stuck` to count it as faulty.
+- A crashed node counts as faulty, and returns only at a new sample.
+- A node knows which wire a packet came in on, and in which sample it was sent. A liar can forge
+  neither.
 - A reading has at most six decimal places, and is within a trillion of zero. One with more places
   is refused, and not rounded. A middle that falls between two millionths is rounded down.
 - The tolerance has to be more than zero. A gap that equals it is within it.
@@ -37,3 +42,13 @@ While fewer than a third of the nodes are faulty:
 - `--loss 100` is refused without a `--deadline`, since that run would never end.
 - If the deadline comes first, the verdict is "Do not dose", even if some nodes have finished. A
   node that finishes on the deadline's own tick is in time.
+- A log's first sample runs just as it would alone with that seed. Later ones carry on with the same
+  random numbers, so their ticks and values may differ from a run of their own.
+- A sample that isn't run leaves the network as it was, so the packets in flight are stale in the
+  next one that takes any ticks. Those still in flight when the log ends aren't counted.
+- A sample with both too many faulty nodes and too wide a span is reported as having too many.
+- A log is in UTF-8. Names that differ only in case are different, and labels may repeat. A line of
+  only commas isn't blank. A control character in a name or a label is shown as U+FFFD.
+- A node with a reading, even `7:dead`, is off or not by that reading. One that's exactly `--drift`
+  outside the agreed range isn't off.
+- A spell's count, and its first and last labels, are of agreed samples alone.

@@ -52,6 +52,9 @@ The first table shows the honest nodes' values after each round that all of them
 It exits with 0 if the honest nodes agreed, with 1 if the deadline came first, and with 2 if the
 command line is refused.
 
+**Fewer than four nodes trim nothing.** A cluster may be of any size, but a sensor that has drifted
+still counts as honest. So `7 7 900` agrees on 453.5, unless a `--span` refuses it.
+
 Every node checks every peer with every other, so the cost grows steeply. On the default network, 31
 nodes take about half a second, and 100 take about half a minute and 1.5 GB. Long delays cost more.
 With `--max-delay 1000`, 100 nodes need 7 GB or more, and 31 nodes at `--loss 99` take two minutes.
