@@ -1,5 +1,5 @@
-// A simulated network that loses, delays and repeats packets. It never changes one, or who it's
-// from. Time is counted in ticks, and the same seed gives the same run.
+// A simulated network that loses, delays and repeats packets. It never changes one, or what its
+// envelope says. Time is counted in ticks, and the same seed gives the same run.
 import random
 import ./ballot { NodeId }
 import ./link { Packet }
@@ -16,7 +16,8 @@ pub data Conditions {
   max_delay: Delay = 1,
 }
 
-pub data Envelope { from: NodeId, to: NodeId, packet: Packet }
+// A liar chooses what's in its packets, but not who they're from, or the sample they were sent in.
+pub data Envelope { from: NodeId, to: NodeId, sample: Int, packet: Packet }
 
 pub data Traffic { sent: Int = 0, lost: Int = 0, repeated: Int = 0 }
 

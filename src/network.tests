@@ -1,7 +1,8 @@
 // Sends 1,000 numbered packets at once, and returns the numbers that arrive at each tick.
 fn Network.carry_burst(edit self, ticks: Size) -> List<List<Size>> {
   for first in 0..1000 {
-    @send(Envelope { from: 0, to: 1, packet: Packet { first, messages: [], received: 0 } })
+    packet = Packet { first, messages: [], received: 0 }
+    @send(Envelope { from: 0, to: 1, sample: 0, packet })
   }
 
   var arrivals = List<List<Size>>()

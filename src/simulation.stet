@@ -1,4 +1,4 @@
-// Runs a cluster over the simulated network, a tick at a time.
+// Runs a cluster on one sample of the water, over the simulated network, a tick at a time.
 part proofs/draining
 
 import random
@@ -9,11 +9,30 @@ import ./plan { Plan }
 import ./reading { Range, Reading }
 import ./station { Sensor, Station }
 
+// All that's left of one sample when the next starts. It has no nodes and no links, so they can't
+// remember or resend anything.
+pub type Plant {
+  pub readonly network: Network,
+  pub readonly next_sample: Int = 0,
+  fault_rng: random.Rng,
+}
+  claim every envelope: Envelope {
+    if @network.carries(envelope) { envelope.sample < @next_sample }
+  }
+
+pub fn Plant.new(conditions: Conditions, seed: u64) -> Plant {
+  claim result.network.conditions == conditions
+
+  Plant { network: Network(conditions, random.stream(seed, 0)), fault_rng: random.stream(seed, 1) }
+}
+
 pub type Simulation {
   pub readonly cluster: Cluster,
   pub readonly stations: List<Station>,
   pub readonly network: Network,
-  pub readonly now: Int = 0,
+  pub readonly sample: Int,
+  pub readonly now: Int = 0,    // In ticks since this sample started.
+  pub readonly stale: Int = 0,  // How many packets of earlier samples have arrived in this one.
   fault_rng: random.Rng,
 }
   claim @stations.size == @cluster.plan.size
@@ -22,7 +41,7 @@ pub type Simulation {
   // Each link has handed over the start of what was queued at its other end, once and in order.
   claim are_in_step(@stations)
   claim every envelope: Envelope {
-    if @network.carries(envelope) { is_genuine(envelope, @stations) }
+    if @network.carries(envelope) { is_stale_or_genuine(envelope, @sample, @stations) }
   }
 
   // Nobody puts words in an honest node's mouth.
@@ -40,7 +59,8 @@ spec fn are_in_step(stations: [Station]) -> Bool {
   }
 }
 
-spec fn is_genuine(envelope: Envelope, stations: [Station]) -> Bool {
+spec fn is_stale_or_genuine(envelope: Envelope, sample: Int, stations: [Station]) -> Bool {
+  if envelope.sample != sample { return envelope.sample < sample }
   envelope.from < stations.size and stations[envelope.from].could_have_sent(envelope)
 }
 
@@ -60,6 +80,7 @@ pub spec fn Simulation.simulates(
 // Whether this simulates the same things as an earlier one, and has every final value that it had.
 pub spec fn Simulation.continues(self, earlier: Simulation) -> Bool {
   @cluster.continues(earlier.cluster)
+    and @sample == earlier.sample
     and @network.conditions == earlier.network.conditions
     and every id, station in @stations { station.continues(earlier.stations[id]) }
 }
@@ -105,13 +126,38 @@ pub fn Simulation.new(
         a.fault is not none or b.fault is not none or a.reading - b.reading <= plan.span
       })
 
-  var cluster = Cluster(
+  Simulation.start(starting_cluster(plan, sensors), sensors, Plant(conditions, seed))
+}
+
+// Whether the cluster has just these sensors' readings and faults, and has yet to say anything.
+pub spec fn is_starting_from(cluster: Cluster, sensors: [Sensor]) -> Bool {
+  cluster.plan.size == sensors.size and every id, sensor in sensors {
+    cluster.nodes[id].reading == sensor.reading
+      and cluster.faulty[id] == (sensor.fault is not none)
+      and cluster.nodes[id].is_starting()
+  }
+}
+
+// This is apart from `start`, so that a sample that's refused doesn't use up the plant.
+pub fn starting_cluster(plan: Plan, sensors: [Sensor]) -> Cluster {
+  require sensors.size == plan.size
+  claim if succeeds { result.plan == plan and is_starting_from(result, sensors) }
+
+  Cluster(
     plan,
     sensors.map(sensor => sensor.reading),
     sensors.map(sensor => sensor.fault is not none),
   )
+}
 
-  var fault_rng = random.stream(seed, 1), stations = List<Station>()
+pub fn Simulation.start(take cluster: Cluster, sensors: [Sensor], take plant: Plant) -> Simulation {
+  proved require is_starting_from(cluster, sensors)
+  claim result.simulates((old cluster).plan, sensors, (old plant).network.conditions)
+  claim result.now == 0 and result.stale == 0
+
+  Plant { network, next_sample, .. } = plant
+  max_delay = network.conditions.max_delay
+  var fault_rng = plant.fault_rng, stations = List<Station>()
   for id, sensor in sensors {
     invariant stations.size == id
     invariant every other, station in stations {
@@ -121,14 +167,20 @@ pub fn Simulation.new(
         and station.is_unused()
     }
 
-    stations.push(Station(id, sensor, plan.size, conditions.max_delay, edit fault_rng))
+    stations.push(Station(id, sensor, sensors.size, max_delay, edit fault_rng))
   }
 
   send_first_messages(edit stations, edit cluster, edit fault_rng)
-  network = Network(conditions, random.stream(seed, 0))
-  var simulation = Simulation { cluster, stations, network, fault_rng }
+  var simulation = Simulation { cluster, stations, network, sample: next_sample, fault_rng }
   simulation.note_who_finished()
   simulation
+}
+
+// Ends this sample, whether or not it agreed. Packets in flight stay in flight.
+pub fn Simulation.end(take self) -> Plant {
+  claim identical(result.network, old @network)
+
+  Plant { network: take @network, next_sample: @sample + 1, fault_rng: @fault_rng }
 }
 
 fn send_first_messages(edit stations: [Station], edit cluster: Cluster, edit rng: random.Rng) {
@@ -236,7 +288,7 @@ fn Simulation.send_packets(edit self) {
   claim @continues(old self) and @now == old @now
 
   for edit station in @stations {
-    if station.is_up(@now) { station.send_packets(edit @network) }
+    if station.is_up(@now) { station.send_packets(@sample, edit @network) }
   }
 }
 
@@ -246,15 +298,21 @@ fn Simulation.receive_packets(edit self) {
   arriving = @network.tick()
   for envelope in arriving {
     invariant @continues(old self) and @now == old @now
-    invariant every other in arriving { is_genuine(other, @stations) }
+    invariant every other in arriving { is_stale_or_genuine(other, @sample, @stations) }
 
     @receive(envelope)
   }
 }
 
 fn Simulation.receive(edit self, envelope: Envelope) {
-  proved require is_genuine(envelope, @stations)
+  proved require is_stale_or_genuine(envelope, @sample, @stations)
   claim @continues(old self) and @now == old @now
+
+  // A link numbers its messages from 0 in each sample, so it would take an old packet as new.
+  if envelope.sample != @sample {
+    @stale += 1
+    return
+  }
 
   edit station = @stations[envelope.to]
   if station.is_up(@now) { station.receive(envelope, edit @cluster, edit @fault_rng) }

@@ -266,3 +266,83 @@ test "honest nodes agree, with any faults and on any network" (
   simulation = simulated(sensors, Conditions { loss, repeat, max_delay }, seed)
   expect_agreement(sensors, simulation.cluster.final_values())
 }
+
+fn Simulation.followed_by(take self, sensors: [Sensor]) -> Simulation {
+  cluster = starting_cluster(@cluster.plan, sensors)
+  Simulation.start(cluster, sensors, @end())
+}
+
+// The packets in flight, by the tick at which they'll arrive.
+fn Simulation.in_flight(self) -> List<List<Envelope>> {
+  var network = copy @network, arrivals = List<List<Envelope>>()
+  for _ in 0..network.conditions.max_delay { arrivals.push(network.tick()) }
+  arrivals
+}
+
+const slow_and_repetitive = Conditions { repeat: 100, max_delay: 40 }
+
+test "packets in flight arrive on time in the next sample, and each copy is stale there" {
+  first = simulated(honest([1, 5, 9, 13]), slow_and_repetitive)
+  due = first.in_flight()
+  expect due.any(batch => batch.any(envelope => envelope.to == 3))
+
+  last = Sensor { reading: 7, fault: if each(true, false) { :dead } else { none } }
+  var second = first.followed_by(honest([7, 7, 7]) + [last])
+  expect second.now == 0 and second.stale == 0
+  for tick in 1..=40 {
+    second.run(deadline: tick)
+    expect second.now == tick and second.stale == due[..tick].sum(batch => batch.size)
+  }
+
+  // Nothing older is resent, so no more come.
+  second.run(deadline: none)
+  expect second.now > 40 and second.stale == due.sum(batch => batch.size)
+}
+
+test "a packet is still stale many samples later" {
+  var simulation = Simulation(Plan(4, 14, 0.5), honest([1, 5, 9, 13]), slow_and_repetitive, 1)
+  simulation.run(deadline: 1)
+  due = simulation.in_flight().sum(batch => batch.size)
+  for _ in 0..300 { simulation = simulation.followed_by(honest([2, 2, 2, 2])) }
+  simulation.run(deadline: none)
+  expect simulation.stale == due and due > 0
+  expect simulation.cluster.final_values() == [2, 2, 2, 2]
+}
+
+test "a crashed node returns at a new sample, and a crash counts from its sample's start" {
+  crashing = honest([7, 7.1, 8]) + [Sensor { reading: 0, fault: :crash }]
+  var simulation = simulated(crashing, Conditions {}).followed_by(crashing)
+  crashes_at = simulation.stations[3].crashes_at else panic("this node crashes")
+  expect 1 <= crashes_at <= 4
+  for tick in 0..10 {
+    expect simulation.tap_tick().any(envelope => envelope.from == 3) == (tick < crashes_at)
+  }
+
+  // A quorum now needs the node that crashed.
+  simulation = simulation.followed_by([Sensor { reading: 0, fault: :dead }] + honest([1, 2, 3]))
+  simulation.run(deadline: 20)
+  expect simulation.cluster.final_values() == [none, 2, 2, 2]
+}
+
+// A sample is cut short, so that its first packets are still in flight. Those are the ones that a
+// new link would accept.
+test "no node hears a value from an earlier sample, whoever sent it" (
+  fault: Fault?,
+  cut_at: ShortDelay,
+  seed: u64,
+) {
+  earlier = honest([1, 2, 3]) + [Sensor { reading: 4, fault }]
+  var simulation = Simulation(Plan(4, 14, 7), earlier, slow_and_repetitive, seed)
+  simulation.run(deadline: cut_at)
+  simulation = simulation.followed_by(honest([9, 9, 9, 9]))
+  simulation.run(deadline: 100_000)
+
+  expect simulation.stale > 0
+  expect simulation.cluster.final_values() == [9, 9, 9, 9]
+  for node in simulation.cluster.nodes {
+    for check in node.rounds[0].checks {
+      heard = [check.echoed] + check.echoes.votes + check.vouches.votes
+      expect heard.all(value => value is none or value == 9)
+    }
+  }
+}

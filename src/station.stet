@@ -121,18 +121,18 @@ pub fn Station.note_if_finished(edit self, cluster: Cluster, now: Int) {
 }
 
 // Lets one tick pass on each link.
-pub fn Station.send_packets(edit self, edit network: Network) {
+pub fn Station.send_packets(edit self, sample: Int, edit network: Network) {
   claim @has_only_sent_since(old self) and network.conditions == old network.conditions
   claim every peer, link in @links { link.queued == (old @links)[peer].queued }
   claim every envelope: Envelope {
     if network.carries(envelope) {
-      (old network).carries(envelope) or @could_have_sent(envelope)
+      (old network).carries(envelope) or (envelope.sample == sample and @could_have_sent(envelope))
     }
   }
 
   for to in 0..@links.size {
     if to != @id and @links[to].tick() is some(packet) {
-      network.send(Envelope { from: @id, to, packet })
+      network.send(Envelope { from: @id, to, sample, packet })
     }
   }
 }
