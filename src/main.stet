@@ -9,13 +9,12 @@ import io
 import system
 import ./ballot { max_faulty }
 import ./cluster { Refusal }
-import ./fault { Fault }
+import ./input { Mistake, parse_sensor }
 import ./network { Conditions, Delay, Percent }
 import ./plan { Plan, Span, Tolerance, widest_span }
-import ./reading { Amount, Reading, max_reading }
-import ./report { report, shown }
+import ./reading { shown }
+import ./report { report }
 import ./simulation { Simulation }
-import ./station { Sensor }
 
 // Simulates water sensors that agree on a reading, though some of them lie. Give one reading for
 // each node. To make a node faulty, add :dead, :crash, :stuck, :two-faced, :parrot or :babble to
@@ -42,26 +41,6 @@ Options is cli.Cli {
   max_delay as "--max-delay TICKS",
   deadline as "--deadline TICKS"
 }
-
-type Mistake { message: Text }
-
-// Reads a word such as "7.2" or "9.5:stuck".
-fn parse_sensor(word: Str) -> Sensor {
-  (number, suffix) = word.cut(':')
-  reading = parse_reading(number) else fail Mistake {
-    message: "\"{number}\" isn't a reading, which is a number with at most {Amount.places} decimal "
-      + "places, within {shown(max_reading).with_commas()} of zero",
-  }
-
-  name = suffix else return Sensor { reading }
-  fault = Fault.all.first_where(fault => fault.word == name) else fail Mistake {
-    message: "\"{name}\" isn't one of the faults: {Fault.all.map(fault => fault.word).join(", ")}",
-  }
-
-  Sensor { reading, fault }
-}
-
-fn parse_reading(number: Str) -> Reading? { Reading.of(try Amount.read(number)) }
 
 fn explain(refusal: Refusal, plan: Plan) -> Text {
   match refusal {

@@ -1,5 +1,6 @@
 // These tests run the real main on a simulated machine.
 import server/scenarios { CommandResult, run_command }
+import ./station { Sensor }
 
 fn with_tool(scene: fn()) { scenarios.run(main, autostart: false, scene) }
 
@@ -161,14 +162,6 @@ test "options that are left out have the README's defaults" with scenarios {
     expect run_command("-t 0.5 6.2 14:parrot 6.4 7.8").stdout
       == reported(Plan(4, 2_000_000_000_000, 0.5), conditions, seed: 1)
   })
-}
-
-test "each fault's word makes a node with that fault" {
-  faults = ["dead", "crash", "stuck", "two-faced", "parrot", "babble"].map(
-    word => parse_sensor("7:{word}").fault
-  )
-  expect faults == [:dead, :crash, :stuck, :two_faced, :parrot, :babble]
-  expect parse_sensor("-7.000001") == Sensor { reading: -7.000001, fault: none }
 }
 
 test "a cluster that the rules can promise nothing for is refused" with scenarios {

@@ -32,3 +32,5 @@ pub fn trim(values: [Reading], count: Size) -> Range {
   sorted = values.sorted()
   Range { low: sorted[count], high: sorted[sorted.size - 1 - count] }
 }
+
+pub fn shown(amount: Amount) -> Text { amount.text().without_trailing_zeros() }

@@ -3,7 +3,7 @@ import unicode
 import ./ballot { max_faulty }
 import ./cluster { Cluster }
 import ./network { Traffic }
-import ./reading { Amount, Range }
+import ./reading { Range, shown }
 import ./simulation { Simulation }
 import ./station { Station }
 
@@ -18,8 +18,6 @@ pub fn report(simulation: Simulation) -> Text {
   ]
   details.join("\n") + "\n" + verdict(simulation)
 }
-
-pub fn shown(amount: Amount) -> Text { amount.text().without_trailing_zeros() }
 
 fn heading(simulation: Simulation) -> Text {
   Cluster { plan, faulty, .. } = simulation.cluster

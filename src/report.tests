@@ -1,6 +1,7 @@
 import ./fault { Fault }
 import ./network { Conditions }
 import ./plan { Plan }
+import ./reading { Amount }
 import ./station { Sensor }
 
 const sensors: List<Sensor> = [
