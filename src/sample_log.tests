@@ -1,0 +1,61 @@
+test "blank lines, Windows line endings and spaces around cells are ignored" {
+  log = SampleLog.parse(
+    "\u{feff}\r\n Sampled at, in let ,\tb\r\n\r\n6 Jan 08:00 , 7.1 ,  \r\n  \r\nx,-2:stuck,3"
+  )
+  expect log.names == ["in let", "b"]
+  expect log.samples == [
+    Sample { label: "6 Jan 08:00", cells: [Sensor { reading: 7.1 }, none] },
+    Sample { label: "x", cells: [Sensor { reading: -2, fault: :stuck }, Sensor { reading: 3 }] },
+  ]
+}
+
+test "the title may be empty or a node's name, labels may repeat, and quotes are just text" {
+  log = SampleLog.parse("{each("", "a")},a,A,\"b\"\n1,7,7,7\n1,,,\n")
+  expect log.names == ["a", "A", "\"b\""]
+  expect log.samples.map(sample => sample.label) == ["1", "1"]
+}
+
+test "an empty reading is a dead node" {
+  sensors = SampleLog.parse("t,A,B,C\n1,7,,8:babble").samples[0].sensors()
+  expect sensors.map(sensor => sensor.fault) == [none, :dead, :babble]
+}
+
+fn refusal(contents: [u8]) -> Text {
+  _ = SampleLog.parse(contents) catch mistake { return mistake.message }
+  "accepted"
+}
+
+test refusal {
+  ""                          => "the log has no samples"
+  " \n\r\n"                   => "the log has no samples"
+  "t,A,B\n\n"                 => "the log has no samples"
+  "t\n1\n"                    => "line 1: the log has no nodes"
+  "\n\nt,A, ,B\n1,7,7,7"      => "line 3: a node's name is empty"
+  "t,A,B,\n1,7,7,7"           => "line 1: a node's name is empty"
+  "t,A,B, A\n"                => "line 1: two nodes are named \"A\""
+  "t,A,B\n ,7,7"              => "line 2: the sample's label is empty"
+  "t,A,B\n1,7,7\n,,"          => "line 3: the sample's label is empty"
+  "t,A,B\n1"                  => "line 2: a sample needs 3 cells, and this has 1"
+  "t,A,B\r\n\r\n1,7,7,\r\n"   => "line 3: a sample needs 3 cells, and this has 4"
+  "t,A,B\n1,7,7\n\n2,7\n3,x," => "line 4: a sample needs 3 cells, and this has 2"
+}
+
+test "a bad reading or fault is refused as on the command line, with its line" {
+  word = each("x", "7.0000001", "7 1", "7:sly", "7:", "7 :stuck", ":stuck", ":dead")
+  _ = parse_sensor(word) catch mistake {
+    expect refusal("t,A,B\n\n1,7,{word}\n2,7\n") == "line 3: {mistake.message}"
+    return
+  }
+
+  expect false
+}
+
+test "a line that isn't UTF-8 is named, unless an earlier one is bad" {
+  latin_1: [u8; 1] = [0xe9]
+  expect refusal(concat(["t,A\n1,7\n", latin_1, ",7\n"])) == "line 3: the text isn't UTF-8"
+  expect refusal(concat(["t,A\n,7\n", latin_1, ",7\n"])) == "line 2: the sample's label is empty"
+}
+
+test "a line's number has no commas" {
+  expect refusal("t,A{"\n".repeat(1234)},7") == "line 1235: the sample's label is empty"
+}
