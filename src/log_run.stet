@@ -34,17 +34,14 @@ pub fn run_log(
 
     var simulation = Simulation.start(cluster, sensors, plant)
     simulation.run(deadline)
-    outcomes.push(outcome_of(simulation))
+    verdict = verdict_of(simulation)
+    outcomes.push(Outcome { verdict, ticks: simulation.now, stale: simulation.stale })
     plant = simulation.end()
   }
 
   outcomes
 }
 
-fn outcome_of(simulation: Simulation) -> Outcome {
-  Outcome {
-    verdict: if simulation.agreement() is some(range) { :agreed(range) } else { :missed_deadline },
-    ticks: simulation.now,
-    stale: simulation.stale,
-  }
+pub fn verdict_of(simulation: Simulation) -> Verdict {
+  if simulation.agreement() is some(range) { :agreed(range) } else { :missed_deadline }
 }

@@ -1,26 +1,30 @@
 // dose --tolerance AMOUNT READING[:FAULT]...
+// dose --tolerance AMOUNT --log FILE
 //
-// Exits with 0 if the honest nodes agreed, with 1 if the deadline came first, and with 2 if the
-// command line is wrong.
+// Exits with 0 if the honest nodes agreed on every sample, with 1 if they didn't, and with 2 if the
+// command line or the log is wrong.
 must only panic explicitly
 
 import cli
 import io
 import system
-import ./ballot { max_faulty }
+import ./ballot { ClusterSize, max_faulty }
 import ./cluster { Refusal }
 import ./input { Mistake, parse_sensor }
+import ./log_run { run_log }
 import ./network { Conditions, Delay, Percent }
 import ./plan { Plan, Span, Tolerance, widest_span }
 import ./reading { shown }
-import ./report { report }
+import ./report { log_report, report }
+import ./sample_log { SampleLog }
 import ./simulation { Simulation }
 
 // Simulates water sensors that agree on a reading, though some of them lie. Give one reading for
 // each node. To make a node faulty, add :dead, :crash, :stuck, :two-faced, :parrot or :babble to
-// its reading, as in 9.5:stuck.
+// its reading, as in 9.5:stuck. Or give a comma-separated --log, whose first line has a title and
+// the nodes' names, and whose other lines each have a label and the nodes' readings.
 data Options {
-  sensors: SensorWords,
+  sensors: List<Text>,
   tolerance: Tolerance,  // how far apart the honest nodes may end
   span: Span?,           // the most that honest readings can differ by, which saves rounds
   loss: Percent = 20,    // the percentage of packets that are lost
@@ -28,9 +32,12 @@ data Options {
   max_delay: Delay = 5,  // the most ticks that a packet takes
   seed: u64 = 1,         // the same seed gives the same run
   deadline: Size?,       // give up after this many ticks
-} where loss < 100 or deadline is not none, "--loss 100 would never end without a --deadline"
-
-type SensorWords = List<Text> where it.size > 0
+  log: cli.FileOrDash?,  // run each sample in this file, or in standard input for -
+}
+  where log is not none or sensors.size > 0,
+    "too few arguments for READING...: expected at least 1",
+    log is none or sensors.size == 0, "--log can't be given with readings",
+    loss < 100 or deadline is not none, "--loss 100 would never end without a --deadline"
 
 Options is cli.Cli {
   sensors as "READING",
@@ -39,7 +46,14 @@ Options is cli.Cli {
   loss as "--loss PERCENT",
   repeat as "--repeat PERCENT",
   max_delay as "--max-delay TICKS",
-  deadline as "--deadline TICKS"
+  deadline as "--deadline TICKS",
+  log as "--log FILE"
+}
+
+fn Options.plan(self, size: ClusterSize) -> Plan { Plan(size, @span else widest_span, @tolerance) }
+
+fn Options.conditions(self) -> Conditions {
+  Conditions { loss: @loss, repeat: @repeat, max_delay: @max_delay }
 }
 
 fn explain(refusal: Refusal, plan: Plan) -> Text {
@@ -66,14 +80,26 @@ spec fn is_as_asked(simulation: Simulation, options: Options) -> Bool {
 }
 
 fn set_up(options: Options) -> Simulation {
+  require options.log is none
   claim if succeeds { is_as_asked(result, options) and result.now == 0 }
 
   sensors = options.sensors.map(word => parse_sensor(word))
-  plan = Plan(sensors.size, options.span else widest_span, options.tolerance)
-  Options { loss, repeat, max_delay, seed, .. } = options
-  Simulation(plan, sensors, Conditions { loss, repeat, max_delay }, seed) catch refusal {
+  plan = options.plan(sensors.size)
+  Simulation(plan, sensors, options.conditions(), options.seed) catch refusal {
     fail Mistake { message: explain(refusal, plan) }
   }
+}
+
+fn read_log(path: Path?) -> SampleLog {
+  contents = io.reader_or_stdin(path).read_all() catch e {
+    fail Mistake { message: "can't read the log: {e}" }
+  }
+
+  SampleLog.parse(contents)
+}
+
+fn refuse(mistake: Mistake) -> u8 {
+  io.report(2, "dose: {system.unquoted_line(mistake.message)}")
 }
 
 fn main() -> u8 {
@@ -91,13 +117,18 @@ fn main() -> u8 {
     result == if simulation.all_honest_finished() { 0 } else { 1 }
   }
 
-  claim report called or result == 2
+  claim report called or log_report called or result == 2
 
   options = cli.read<Options>("dose") catch e { return cli.report(e) }
-  var simulation = set_up(options) catch mistake {
-    return io.report(2, "dose: {system.unquoted_line(mistake.message)}")
+  if options.log is some(file) {
+    log = read_log(file.path()) catch mistake { return refuse(mistake) }
+    plan = options.plan(log.names.size)
+    outcomes = run_log(log, plan, options.conditions(), options.seed, options.deadline)
+    for line in log_report(log, plan, outcomes).lines() { Console.print(line) }
+    return if outcomes.all(outcome => outcome.is_agreed()) { 0 } else { 1 }
   }
 
+  var simulation = set_up(options) catch mistake { return refuse(mistake) }
   simulation.run(options.deadline)
   for line in report(simulation).lines() { Console.print(line) }
   if simulation.agreement() is not none { 0 } else { 1 }

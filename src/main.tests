@@ -1,5 +1,5 @@
 // These tests run the real main on a simulated machine.
-import server/scenarios { CommandResult, run_command }
+import server/scenarios { CommandResult, run_command, write_file }
 import ./station { Sensor }
 
 fn with_tool(scene: fn()) { scenarios.run(main, autostart: false, scene) }
@@ -189,5 +189,86 @@ test "a mistake in a reading is named" with scenarios {
       == refused("\"sly\" isn't one of the faults: dead, crash, stuck, two-faced, parrot, babble")
     expect run_command("-t 1")
       == refused("too few arguments for READING...: expected at least 1 (see --help)")
+  })
+}
+
+const perfect = "--loss 0 --repeat 0 --max-delay 1"
+
+fn run_on_log(options: Str, log: Str) -> CommandResult {
+  write_file("log.csv", log)
+  run_command("{options} --log log.csv")
+}
+
+test "a log is read from standard input, and each sample gets a row" with scenarios {
+  with_tool(() => {
+    input = "Sampled at, inlet , mid,outlet,spare\r\n\r\n6 Jan 08:00, 7.1 ,7.2,7.3,  \r\n"
+      + "6 Jan 08:05,900:stuck,-2,-1,-4\r\n  \r\n6 Jan 08:10,900,901,5:dead,903\r\n"
+      + "6 Jan 08:15,7.1,7.2,7.3,7.4"
+    stdout = """
+      4 nodes. The rules bear up to 1, and run 8 rounds.
+
+      sample       faulty  ticks  stale  verdict
+      6 Jan 08:00  1       32     0      Agreed on 7.2.
+      6 Jan 08:05  1       32     0      Agreed on -1.5.
+      6 Jan 08:10  1       32     0      Agreed on 901.
+      6 Jan 08:15  0       32     0      Agreed on 7.25.
+
+      Agreed on 4 of 4 samples.
+
+      """
+    expect run_command("-t 0.1 --span 14 {perfect} --deadline 32 --log -", input)
+      == CommandResult { exit_code: 0, stdout }
+  })
+}
+
+test "a log's first sample is the README's run" with scenarios {
+  with_tool(() => {
+    stdout = """
+      4 nodes. The rules bear up to 1, and run 5 rounds.
+
+      sample  faulty  ticks  stale  verdict
+      noon    1       220    0      Agreed on 7.1.
+
+      Agreed on 1 of 1 sample.
+
+      """
+    log = "time,A,B,C,D\nnoon,6.2,6.4,7.8,14:stuck\n"
+    expect run_on_log("-t 0.1 --span 2 --loss 60 --seed 86", log)
+      == CommandResult { exit_code: 0, stdout }
+    expect run_on_log("-t 1 --span 2 --loss 60 --seed 6", log).stdout
+      .contains("  Agreed on 6.4 to 7.1, within the tolerance of 1.\n")
+  })
+}
+
+test "one sample without agreement, wherever it is, makes the exit code 1" with scenarios {
+  with_tool(() => {
+    for bad in 0..3 {
+      var lines = List.filled(3, "now,7,7\n")
+      lines[bad] = "now,7,\n"
+      run = run_on_log("-t 1 --span 1", "time,A,B\n" + lines.join(""))
+      expect run.exit_code == 1 and run.stdout.ends_with("\n\nAgreed on 2 of 3 samples.\n")
+    }
+  })
+}
+
+test "a bad log is refused, with nothing on standard output" with scenarios {
+  with_tool(() => {
+    short = "time,A,B,C,D\n08:00,7.1,7.2,7.3,7.4\n\n08:05,7.1,7.2,7.3\n08:10,7.1,x,7.3,7.4\n"
+    expect run_on_log("-t 0.1", short) == refused("line 4: a sample needs 5 cells, and this has 4")
+    expect run_on_log("-t 0.1", "time,A,B,C,A\n08:00,7.1,7.2,7.3,7.4\n")
+      == refused("line 1: two nodes are named \"A\"")
+    expect run_command("-t 0.1 --log -") == refused("the log has no samples")
+    expect run_command("-t 0.1 --log gone.csv")
+      == refused("can't read the log: \"gone.csv\": no such file or folder")
+  })
+}
+
+test "a log is refused with readings, or if its run would never end" with scenarios {
+  with_tool(() => {
+    write_file("log.csv", "time,A,B,C,D\n08:00,7.1,7.2,7.3,7.4\n")
+    expect run_command("-t 0.1 --log log.csv 7.1 7.2 7.3 7.4")
+      == refused("--log can't be given with readings (see --help)")
+    expect run_command("-t 0.1 --loss 100 --log log.csv")
+      == refused("--loss 100 would never end without a --deadline (see --help)")
   })
 }

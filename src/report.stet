@@ -1,9 +1,12 @@
-// Describes a simulation for the engineer who ran it.
+// Describes a simulation, or a whole log's, for the engineer who ran it.
 import unicode
 import ./ballot { max_faulty }
 import ./cluster { Cluster }
+import ./log_run { Outcome, Verdict, verdict_of }
 import ./network { Traffic }
+import ./plan { Plan }
 import ./reading { Range, shown }
+import ./sample_log { SampleLog }
 import ./simulation { Simulation }
 import ./station { Station }
 
@@ -22,7 +25,11 @@ pub fn report(simulation: Simulation) -> Text {
 fn heading(simulation: Simulation) -> Text {
   Cluster { plan, faulty, .. } = simulation.cluster
   "{plan.size.with_noun("node", "nodes")}, with {faulty.count(is_faulty => is_faulty)} faulty. "
-    + "The rules bear up to {max_faulty(plan.size)}, and run "
+    + rules(plan)
+}
+
+fn rules(plan: Plan) -> Text {
+  "The rules bear up to {max_faulty(plan.size)}, and run "
     + "{plan.rounds.with_noun("round", "rounds")}.\n"
 }
 
@@ -79,10 +86,48 @@ fn verdict(simulation: Simulation) -> Text {
   claim result.starts_with("Agreed") == simulation.all_honest_finished()
   claim simulation.all_honest_finished() or result.ends_with("Do not dose.\n")
 
-  Range { low, high } =
-    simulation.agreement() else return "No agreement by the deadline. Do not dose.\n"
+  sentence(verdict_of(simulation), simulation.cluster.plan) + "\n"
+}
 
-  if low == high { return "Agreed on {shown(low)}.\n" }
-  "Agreed on {shown(low)} to {shown(high)}, "
-    + "within the tolerance of {shown(simulation.cluster.plan.tolerance)}.\n"
+fn sentence(verdict: Verdict, plan: Plan) -> Text {
+  claim result.starts_with("Agreed") == (verdict is :agreed(_))
+  claim verdict is :agreed(_) or result.ends_with("Do not dose.")
+
+  match verdict {
+    :agreed(range) if range.low == range.high => "Agreed on {shown(range.low)}."
+    :agreed(range) => "Agreed on {shown(range.low)} to {shown(range.high)}, "
+      + "within the tolerance of {shown(plan.tolerance)}."
+    :missed_deadline => "No agreement by the deadline. Do not dose."
+    :refused(:too_many_faulty) => "Too many faulty nodes. Do not dose."
+    :refused(:wider_than_span) => "Readings wider than the span. Do not dose."
+  }
+}
+
+pub fn log_report(log: SampleLog, plan: Plan, outcomes: [Outcome]) -> Text {
+  require outcomes.size == log.samples.size
+
+  agreed = outcomes.count(outcome => outcome.is_agreed())
+  [
+    "{plan.size.with_noun("node", "nodes")}. {rules(plan)}",
+    samples(log, plan, outcomes),
+    "Agreed on {agreed.with_commas()} of {outcomes.size.with_noun("sample", "samples")}.\n",
+  ].join("\n")
+}
+
+fn samples(log: SampleLog, plan: Plan, outcomes: [Outcome]) -> Text {
+  require outcomes.size == log.samples.size
+
+  var rows: List<List<Text>> = [["sample", "faulty", "ticks", "stale", "verdict"]]
+  for at, sample in log.samples {
+    outcome = outcomes[at]
+    rows.push([
+      sample.label,
+      "{sample.sensors().count(sensor => sensor.fault is not none)}",
+      "{outcome.ticks}",
+      "{outcome.stale}",
+      sentence(outcome.verdict, plan),
+    ])
+  }
+
+  unicode.format_table(rows, [])
 }

@@ -103,3 +103,17 @@ test "at every tick, the table has just the rounds that all the honest nodes hav
     simulation.run(deadline: simulation.now + 1)
   }
 }
+
+test "a log's sentences have commas in their counts, and its table has none" {
+  log = SampleLog.parse("time,A\n" + "now,7\n".repeat(1440))
+  outcome = Outcome { verdict: :agreed(Range { low: 7, high: 7 }), ticks: 123456, stale: 1000 }
+  text = log_report(log, Plan(1, 1, 1), List.filled(1440, outcome))
+  expect text.lines()[..4] == [
+    "1 node. The rules bear up to 0, and run 1 round.",
+    "",
+    "sample  faulty  ticks   stale  verdict",
+    "now     0       123456  1000   Agreed on 7.",
+  ]
+
+  expect text.ends_with(".\n\nAgreed on 1,440 of 1,440 samples.\n")
+}
