@@ -1,5 +1,5 @@
 // dose --tolerance AMOUNT READING[:FAULT]...
-// dose --tolerance AMOUNT --log FILE
+// dose --tolerance AMOUNT --log FILE [--drift AMOUNT]
 //
 // Exits with 0 if the honest nodes agreed on every sample, with 1 if they didn't, and with 2 if the
 // command line or the log is wrong.
@@ -10,6 +10,7 @@ import io
 import system
 import ./ballot { ClusterSize, max_faulty }
 import ./cluster { Refusal }
+import ./drift { Drift }
 import ./input { Mistake, parse_sensor }
 import ./log_run { run_log }
 import ./network { Conditions, Delay, Percent }
@@ -33,10 +34,12 @@ data Options {
   seed: u64 = 1,         // the same seed gives the same run
   deadline: Size?,       // give up after this many ticks
   log: cli.FileOrDash?,  // run each sample in this file, or in standard input for -
+  drift: Drift?,         // list a log's nodes that stay more than this outside the agreed range
 }
   where log is not none or sensors.size > 0,
     "too few arguments for READING...: expected at least 1",
     log is none or sensors.size == 0, "--log can't be given with readings",
+    log is not none or drift is none, "--drift needs a --log",
     loss < 100 or deadline is not none, "--loss 100 would never end without a --deadline"
 
 Options is cli.Cli {
@@ -47,7 +50,8 @@ Options is cli.Cli {
   repeat as "--repeat PERCENT",
   max_delay as "--max-delay TICKS",
   deadline as "--deadline TICKS",
-  log as "--log FILE"
+  log as "--log FILE",
+  drift as "--drift AMOUNT"
 }
 
 fn Options.plan(self, size: ClusterSize) -> Plan { Plan(size, @span else widest_span, @tolerance) }
@@ -124,7 +128,7 @@ fn main() -> u8 {
     log = read_log(file.path()) catch mistake { return refuse(mistake) }
     plan = options.plan(log.names.size)
     outcomes = run_log(log, plan, options.conditions(), options.seed, options.deadline)
-    for line in log_report(log, plan, outcomes).lines() { Console.print(line) }
+    for line in log_report(log, plan, outcomes, options.drift).lines() { Console.print(line) }
     return if outcomes.all(outcome => outcome.is_agreed()) { 0 } else { 1 }
   }
 

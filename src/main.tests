@@ -272,3 +272,130 @@ test "a log is refused with readings, or if its run would never end" with scenar
       == refused("--loss 100 would never end without a --deadline (see --help)")
   })
 }
+
+test "a spell passes over the samples that aren't run" with scenarios {
+  with_tool(() => {
+    log = """
+      time,A,B,C,D
+      08:00,7.1,7.2,7.3,9
+      08:05,7.1,,7.3,9:stuck
+      08:10,7.1,7.2,7.3,
+      08:15,7.1,7.2,7.3,90
+      08:20,7.2,7.3,7.4,12
+
+      """
+    stdout = """
+      4 nodes. The rules bear up to 1, and run 8 rounds.
+
+      sample  faulty  ticks  stale  verdict
+      08:00   0       32     0      Agreed on 7.25.
+      08:05   2       0      0      Too many faulty nodes. Do not dose.
+      08:10   1       32     0      Agreed on 7.2.
+      08:15   0       0      0      Readings wider than the span. Do not dose.
+      08:20   0       32     0      Agreed on 7.35.
+
+      Check D: off from 08:00 to 08:20, 3 samples.
+      Agreed on 3 of 5 samples.
+
+      """
+    expect run_on_log("-t 0.1 --span 14 {perfect} --drift 0.5", log)
+      == CommandResult { exit_code: 1, stdout }
+  })
+}
+
+test "each whole spell gets a line, in order of node and then time" with scenarios {
+  with_tool(() => {
+    log = """
+      t,P,Q,R,S
+      1,7,7,7,8
+      2,7,7,7,8
+      3,7,7,7,7.5
+      4,7,7,7,7.500001
+      5,6.4,7,7,7.6
+      6,6.4:stuck,7,7,8
+      7,,7,7,9
+      8,7:dead,7,7,7
+      9,6,7,7,7
+      10,6,7,7,7
+      11,6.499999,7,7,7
+
+      """
+    stdout = """
+      4 nodes. The rules bear up to 1, and run 2 rounds.
+
+      sample  faulty  ticks  stale  verdict
+      1       0       8      0      Agreed on 7.
+      2       0       8      0      Agreed on 7.
+      3       0       8      0      Agreed on 7.
+      4       0       8      0      Agreed on 7.
+      5       0       8      0      Agreed on 7.
+      6       1       8      0      Agreed on 7.
+      7       1       8      0      Agreed on 7.
+      8       1       8      0      Agreed on 7.
+      9       0       8      0      Agreed on 7.
+      10      0       8      0      Agreed on 7.
+      11      0       8      0      Agreed on 7.
+
+      Check P: off from 5 to 7, 3 samples.
+      Check P: off from 9 to 11, 3 samples.
+      Check S: off from 4 to 7, 4 samples.
+      Agreed on 11 of 11 samples.
+
+      """
+    expect run_on_log("-t 1 --span 4 {perfect} --drift 0.5", log)
+      == CommandResult { exit_code: 0, stdout }
+  })
+}
+
+test "missed deadlines don't stop a log, or make a spell" with scenarios {
+  with_tool(() => {
+    log = """
+      time,A,B,C,D
+      a,7,7.1,7.2,
+      b,7,20,7.2:babble,7:parrot
+      c,7,7.1,7.2,
+      d,7,7.1,7.2,
+
+      """
+    stdout = """
+      4 nodes. The rules bear up to 1, and run 5 rounds.
+
+      sample  faulty  ticks  stale  verdict
+      a       1       50     0      No agreement by the deadline. Do not dose.
+      b       2       0      0      Too many faulty nodes. Do not dose.
+      c       1       50     0      No agreement by the deadline. Do not dose.
+      d       1       50     0      No agreement by the deadline. Do not dose.
+
+      Agreed on 0 of 4 samples.
+
+      """
+    expect run_on_log("-t 0.1 --span 2 --loss 100 --deadline 50 --drift 0", log)
+      == CommandResult { exit_code: 1, stdout }
+  })
+}
+
+test "drift adds its lines, and changes nothing else" with scenarios {
+  with_tool(() => {
+    log = "time,A,B,C,D\n1,7,7,7,9\n2,7,7,7,\n3,7,7,7,5:babble\n4,7,7,7,7:crash\n"
+    plain = run_on_log("-t 1 --span 4", log)
+    expect plain.exit_code == 0 and not plain.stdout.contains("Check")
+    stdout = plain.stdout.replace("\n\nAgreed", "\n\nCheck D: off from 1 to 3, 3 samples.\nAgreed")
+    expect run_on_log("-t 1 --span 4 --drift 0", log) == CommandResult { exit_code: 0, stdout }
+  })
+}
+
+test "drift is refused without a log, or below zero" with scenarios {
+  with_tool(() => {
+    expect run_command("-t 1 --drift 0 7 7") == refused("--drift needs a --log (see --help)")
+    expect run_on_log("-t 1 --drift -0.000001", "time,A\nnow,7\n")
+      == refused("--drift must be at least 0 (see --help)")
+  })
+}
+
+test "a name or a label can't put control characters in the report" with scenarios {
+  with_tool(() => {
+    run = run_on_log("-t 1 --span 0 --drift 0", "t,A,B,C,D\u{1b}c\n" + "a\rb,7,7,7,\n".repeat(3))
+    expect not run.stdout.has('\r') and not run.stdout.contains("\u{1b}")
+    expect run.stdout.contains("Check D\u{fffd}c: off from a\u{fffd}b to a\u{fffd}b, 3 samples.\n")
+  })
+}

@@ -1,7 +1,9 @@
 // Describes a simulation, or a whole log's, for the engineer who ran it.
+import printf
 import unicode
 import ./ballot { max_faulty }
 import ./cluster { Cluster }
+import ./drift { Drift, Spell, find_spells }
 import ./log_run { Outcome, Verdict, verdict_of }
 import ./network { Traffic }
 import ./plan { Plan }
@@ -103,14 +105,16 @@ fn sentence(verdict: Verdict, plan: Plan) -> Text {
   }
 }
 
-pub fn log_report(log: SampleLog, plan: Plan, outcomes: [Outcome]) -> Text {
+pub fn log_report(log: SampleLog, plan: Plan, outcomes: [Outcome], drift: Drift?) -> Text {
   require outcomes.size == log.samples.size
 
+  spells = if drift is some(amount) { find_spells(log, outcomes, amount) } else { [] }
   agreed = outcomes.count(outcome => outcome.is_agreed())
   [
     "{plan.size.with_noun("node", "nodes")}. {rules(plan)}",
     samples(log, plan, outcomes),
-    "Agreed on {agreed.with_commas()} of {outcomes.size.with_noun("sample", "samples")}.\n",
+    spells.map(spell => check_line(spell, log)).join("")
+      + "Agreed on {agreed.with_commas()} of {outcomes.size.with_noun("sample", "samples")}.\n",
   ].join("\n")
 }
 
@@ -130,4 +134,13 @@ fn samples(log: SampleLog, plan: Plan, outcomes: [Outcome]) -> Text {
   }
 
   unicode.format_table(rows, [])
+}
+
+fn check_line(spell: Spell, log: SampleLog) -> Text {
+  (first, last) = (log.samples[spell.first], log.samples[spell.last])
+  line = "Check {log.names[spell.node]}: off from {first.label} to {last.label}, "
+    + "{spell.count.with_noun("sample", "samples")}."
+
+  // The table does the same to its labels, so that a log can't redraw the engineer's terminal.
+  printf.replace_control_chars(line) + "\n"
 }

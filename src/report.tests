@@ -105,9 +105,9 @@ test "at every tick, the table has just the rounds that all the honest nodes hav
 }
 
 test "a log's sentences have commas in their counts, and its table has none" {
-  log = SampleLog.parse("time,A\n" + "now,7\n".repeat(1440))
+  log = SampleLog.parse("time,A\n" + "now,8\n".repeat(1440))
   outcome = Outcome { verdict: :agreed(Range { low: 7, high: 7 }), ticks: 123456, stale: 1000 }
-  text = log_report(log, Plan(1, 1, 1), List.filled(1440, outcome))
+  text = log_report(log, Plan(1, 1, 1), List.filled(1440, outcome), drift: 0.5)
   expect text.lines()[..4] == [
     "1 node. The rules bear up to 0, and run 1 round.",
     "",
@@ -115,5 +115,7 @@ test "a log's sentences have commas in their counts, and its table has none" {
     "now     0       123456  1000   Agreed on 7.",
   ]
 
-  expect text.ends_with(".\n\nAgreed on 1,440 of 1,440 samples.\n")
+  expect text.ends_with(
+    ".\n\nCheck A: off from now to now, 1,440 samples.\nAgreed on 1,440 of 1,440 samples.\n"
+  )
 }

@@ -1,0 +1,73 @@
+import ./fault { Fault }
+import ./reading { max_reading }
+
+test "a reading is off only if it's more than the drift outside the range, whatever its fault" {
+  fault = each([none] + Fault.all.map(fault => some(fault)))
+  agreed = Range { low: 7, high: 8 }
+  expect is_off(Sensor { reading: each(6.499999, 8.500001), fault }, agreed, 0.5)
+  expect not is_off(Sensor { reading: each(6.5, 7.5, 8.5), fault }, agreed, 0.5)
+}
+
+test "an empty reading is always off, and the widest drift doesn't overflow" {
+  top = Range { low: max_reading, high: max_reading }
+  expect is_off(none, Range { low: 0, high: 0 }, 9_000_000_000_000)
+  expect not is_off(Sensor { reading: -max_reading }, top, 9_000_000_000_000)
+  expect is_off(Sensor { reading: -max_reading }, top, 0)
+}
+
+// Each node has a letter for each sample, which is x if it's off. `verdicts` has ? for a sample
+// that missed its deadline, and ! for one that wasn't run.
+fn spells_in(verdicts: Str, nodes: [Str]) -> List<Spell> {
+  var text = "time"
+  for node in 0..nodes.size { text.add(",{node}") }
+  for at in 0..verdicts.size {
+    text.add("\nnow")
+    for marks in nodes {
+      text.add(if marks[at] == 'x' { ",9" } else { ",7" })
+    }
+  }
+
+  outcomes = verdicts.bytes.map(mark => Outcome {
+    verdict: match mark {
+      '?' => :missed_deadline
+      '!' => :refused(:wider_than_span)
+      else => :agreed(Range { low: 7, high: 7 })
+    },
+  })
+
+  find_spells(SampleLog.parse(text), outcomes, 1)
+}
+
+test "samples without agreement neither count in a spell nor end it" {
+  expect spells_in("?.!.?.!", ["xx.xxxx"]) == [Spell { node: 0, first: 1, last: 5, count: 3 }]
+  expect spells_in(".?!.", ["xxxx"]) == []
+}
+
+test "a spell doesn't run on from one node to the next" {
+  expect spells_in("....", ["..xx", "xx.."]) == []
+}
+
+type Mark = Int where 0 <= it <= 3
+
+test "the spells are just the stretches that the rule describes" (samples: [[Mark; 3]; 14]) {
+  verdicts = samples.map(marks => if marks[2] == 0 { "?" } else { "." }).join("")
+  nodes =
+    [0, 1].map(node => samples.map(marks => if marks[node] == 3 { "." } else { "x" }).join(""))
+
+  // Try every stretch of three or more agreed samples.
+  agreed = List.filled_by(samples.size, at => at).filter(at => verdicts[at] == '.')
+  var expected = List<Spell>()
+  for node in 0..2 {
+    off = agreed.map(at => nodes[node][at] == 'x')
+    for from in 0..off.size {
+      for to in from + 2..off.size {
+        is_whole = off.get(from - 1) != true and off.get(to + 1) != true
+        if is_whole and not off[from..to + 1].has(false) {
+          expected.push(Spell { node, first: agreed[from], last: agreed[to], count: to - from + 1 })
+        }
+      }
+    }
+  }
+
+  expect spells_in(verdicts, [nodes[0], nodes[1]]) == expected
+}
