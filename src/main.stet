@@ -33,7 +33,7 @@ data Options {
   max_delay: Delay = 5,  // the most ticks that a packet takes
   seed: u64 = 1,         // the same seed gives the same run
   deadline: Size?,       // give up after this many ticks
-  log: cli.FileOrDash?,  // run each sample in this file, or in standard input for -
+  log: cli.FileOrDash?,  // run each sample in this file, in place of the readings
   drift: Drift?,         // list a log's nodes that stay more than this outside the agreed range
 }
   where log is not none or sensors.size > 0,
