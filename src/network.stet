@@ -17,7 +17,7 @@ pub data Conditions {
 }
 
 // A liar chooses what's in its packets, but not who they're from, or the sample they were sent in.
-pub data Envelope { from: NodeId, to: NodeId, sample: Int, packet: Packet }
+pub data Envelope { from: NodeId, to: NodeId, sample: Size, packet: Packet }
 
 pub data Traffic { sent: Int = 0, lost: Int = 0, repeated: Int = 0 }
 

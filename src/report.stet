@@ -137,6 +137,8 @@ fn samples(log: SampleLog, plan: Plan, outcomes: [Outcome]) -> Text {
 }
 
 fn check_line(spell: Spell, log: SampleLog) -> Text {
+  require spell.node < log.names.size, spell.first < log.samples.size, spell.last < log.samples.size
+
   (first, last) = (log.samples[spell.first], log.samples[spell.last])
   line = "Check {log.names[spell.node]}: off from {first.label} to {last.label}, "
     + "{spell.count.with_noun("sample", "samples")}."

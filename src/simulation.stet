@@ -13,7 +13,7 @@ import ./station { Sensor, Station }
 // remember or resend anything.
 pub type Plant {
   pub readonly network: Network,
-  pub readonly next_sample: Int = 0,
+  pub readonly next_sample: Size = 0,
   fault_rng: random.Rng,
 }
   claim every envelope: Envelope {
@@ -30,7 +30,7 @@ pub type Simulation {
   pub readonly cluster: Cluster,
   pub readonly stations: List<Station>,
   pub readonly network: Network,
-  pub readonly sample: Int,
+  pub readonly sample: Size,
   pub readonly now: Int = 0,    // In ticks since this sample started.
   pub readonly stale: Int = 0,  // How many packets of earlier samples have arrived in this one.
   fault_rng: random.Rng,
@@ -59,7 +59,7 @@ spec fn are_in_step(stations: [Station]) -> Bool {
   }
 }
 
-spec fn is_stale_or_genuine(envelope: Envelope, sample: Int, stations: [Station]) -> Bool {
+spec fn is_stale_or_genuine(envelope: Envelope, sample: Size, stations: [Station]) -> Bool {
   if envelope.sample != sample { return envelope.sample < sample }
   envelope.from < stations.size and stations[envelope.from].could_have_sent(envelope)
 }
@@ -180,7 +180,8 @@ pub fn Simulation.start(take cluster: Cluster, sensors: [Sensor], take plant: Pl
 pub fn Simulation.end(take self) -> Plant {
   claim identical(result.network, old @network)
 
-  Plant { network: take @network, next_sample: @sample + 1, fault_rng: @fault_rng }
+  next_sample = Size.of(@sample + 1) else panic("no log has 2^56 samples")
+  Plant { network: take @network, next_sample, fault_rng: @fault_rng }
 }
 
 fn send_first_messages(edit stations: [Station], edit cluster: Cluster, edit rng: random.Rng) {

@@ -121,7 +121,7 @@ pub fn Station.note_if_finished(edit self, cluster: Cluster, now: Int) {
 }
 
 // Lets one tick pass on each link.
-pub fn Station.send_packets(edit self, sample: Int, edit network: Network) {
+pub fn Station.send_packets(edit self, sample: Size, edit network: Network) {
   claim @has_only_sent_since(old self) and network.conditions == old network.conditions
   claim every peer, link in @links { link.queued == (old @links)[peer].queued }
   claim every envelope: Envelope {
