@@ -64,6 +64,14 @@ pub spec fn Cluster.has_advanced(self, id: NodeId, earlier: Cluster) -> Bool {
     }
 }
 
+pub spec fn Cluster.has_heard_no_peer_since(self, id: NodeId, earlier: Cluster) -> Bool {
+  id < @nodes.size and id < earlier.nodes.size and every voice: Int, heard: Message {
+    if voice != id and @nodes[id].has_heard(voice, heard) {
+      earlier.nodes[id].has_heard(voice, heard)
+    }
+  }
+}
+
 // A faulty node can say anything.
 pub spec fn Cluster.can_say(self, id: NodeId, message: Message) -> Bool {
   id < @nodes.size and (@faulty[id] or @nodes[id].has_said(message))

@@ -41,9 +41,10 @@ pub fn Node.has_said(self, message: Message) -> Bool {
   round.has_replied(message.topic, message.value)
 }
 
-// Whether the node has only its reading to say.
+// Whether the node has only its reading to say, and has heard nothing.
 pub spec fn Node.is_starting(self) -> Bool {
-  every said: Message { @has_said(said) == (said == @first_message()) }
+  (every said: Message { @has_said(said) == (said == @first_message()) })
+    and every voice: Int, heard: Message { not @has_heard(voice, heard) }
 }
 
 // Whether the node counts this message as the voice of `from`.

@@ -2,6 +2,7 @@
 part proofs/draining
 
 import random
+import ./ballot { NodeId }
 import ./cluster { Cluster }
 import ./network { Conditions, Envelope, Network }
 import ./node { Message }
@@ -50,6 +51,9 @@ pub type Simulation {
   // No honest node's message is mislaid between the node and a link, at either end.
   claim every station in @stations { station.withholds_nothing(@cluster) }
   claim every station in @stations { station.has_passed_on_all(@cluster) }
+
+  // Nothing else counts as a peer's voice, not even a liar's.
+  claim every station in @stations { station.hears_only_its_links(@cluster) }
 
 spec fn are_in_step(stations: [Station]) -> Bool {
   every from in 0..stations.size, to in 0..stations.size {
@@ -155,6 +159,13 @@ pub fn Simulation.start(take cluster: Cluster, sensors: [Sensor], take plant: Pl
   claim result.simulates((old cluster).plan, sensors, (old plant).network.conditions)
   claim result.now == 0 and result.stale == 0
 
+  // Nothing has been heard from a peer yet, and all that's in flight is stale.
+  claim every station in result.stations, link in station.links { link.handed_over == [] }
+  claim identical(result.network, (old plant).network)
+  claim every envelope: Envelope {
+    if result.network.carries(envelope) { envelope.sample < result.sample }
+  }
+
   Plant { network, next_sample, .. } = plant
   max_delay = network.conditions.max_delay
   var fault_rng = plant.fault_rng, stations = List<Station>()
@@ -198,6 +209,7 @@ fn send_first_messages(edit stations: [Station], edit cluster: Cluster, edit rng
     station.has_only_sent_since((old stations)[id])
       and station.forges_nothing(cluster)
       and station.withholds_nothing(cluster)
+      and station.hears_only_its_links(cluster)
   }
 
   for id in 0..stations.size {
@@ -206,6 +218,7 @@ fn send_first_messages(edit stations: [Station], edit cluster: Cluster, edit rng
       stations[other].has_only_sent_since((old stations)[other])
         and stations[other].forges_nothing(cluster)
         and stations[other].withholds_nothing(cluster)
+        and stations[other].hears_only_its_links(cluster)
     }
 
     invariant every other in id..stations.size {
@@ -309,6 +322,13 @@ fn Simulation.receive(edit self, envelope: Envelope) {
   proved require is_stale_or_genuine(envelope, @sample, @stations)
   claim @continues(old self) and @now == old @now
 
+  // A packet of another sample is counted, whoever it's from or to, and changes nothing else.
+  claim if envelope.sample != @sample {
+    identical(self, Simulation { ..old self, stale: old @stale + 1 })
+  } else {
+    @stale == old @stale
+  }
+
   // A link numbers its messages from 0 in each sample, so it would take an old packet as new.
   if envelope.sample != @sample {
     @stale += 1
@@ -317,4 +337,18 @@ fn Simulation.receive(edit self, envelope: Envelope) {
 
   edit station = @stations[envelope.to]
   if station.is_up(@now) { station.receive(envelope, edit @cluster, edit @fault_rng) }
+}
+
+// Nothing sent during one sample counts in another: what a node counts as a peer's voice, the peer
+// queued for it on one of this sample's links. That holds for a liar too.
+pub proof fn only_this_sample_counts(simulation: Simulation, from: NodeId, to: NodeId) {
+  require from < simulation.stations.size, to < simulation.stations.size, from != to
+  claim every message: Message {
+    if simulation.cluster.nodes[to].has_heard(from, message) {
+      simulation.stations[from].links[to].queued.has(message)
+    }
+  }
+
+  prove simulation.stations[to].hears_only_its_links(simulation.cluster)
+  prove simulation.stations[from].links[to].feeds(simulation.stations[to].links[from])
 }

@@ -1,4 +1,3 @@
-import ./ballot { NodeId }
 import ./fault { Fault }
 import ./network { Percent }
 import ./reading { Amount, Reading, max_reading }

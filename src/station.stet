@@ -80,6 +80,13 @@ pub spec fn Station.has_passed_on_all(self, cluster: Cluster) -> Bool {
   }
 }
 
+// Whether all that this station's node counts as a peer's voice came over its link to that peer.
+pub spec fn Station.hears_only_its_links(self, cluster: Cluster) -> Bool {
+  @belongs_to(cluster) and every peer, link in @links, message: Message {
+    if peer != @id and cluster.nodes[@id].has_heard(peer, message) { link.handed_over.has(message) }
+  }
+}
+
 pub fn Station.new(
   id: NodeId,
   sensor: Sensor,
@@ -142,12 +149,14 @@ pub fn Station.receive(edit self, envelope: Envelope, edit cluster: Cluster, edi
   proved require @forges_nothing(cluster)
     and @withholds_nothing(cluster)
     and @has_passed_on_all(cluster)
+    and @hears_only_its_links(cluster)
   proved require every message in envelope.packet.messages {
     cluster.can_say(envelope.from, message)
   }
 
   claim @continues(old self) and cluster.has_advanced(@id, old cluster)
   claim @forges_nothing(cluster) and @withholds_nothing(cluster) and @has_passed_on_all(cluster)
+  claim @hears_only_its_links(cluster)
   claim every peer, link in @links {
     peer == envelope.from or link.has_only_sent_since((old @links)[peer])
   }
@@ -165,6 +174,7 @@ pub fn Station.receive(edit self, envelope: Envelope, edit cluster: Cluster, edi
   spec received = self
   for at, message in messages {
     invariant @has_only_sent_since(received) and cluster.has_advanced(@id, old cluster)
+    invariant @hears_only_its_links(cluster)
     invariant cluster.faulty[from]
       or every done in messages[..at] { cluster.nodes[@id].has_heard(from, done) }
 
@@ -184,12 +194,15 @@ fn Station.hear(
   claim @has_only_sent_since(old self) and cluster.has_advanced(@id, old cluster)
   claim @forges_nothing(cluster) and @withholds_nothing(cluster)
   claim cluster.faulty[from] or cluster.nodes[@id].has_heard(from, message)
+  claim if (old self).hears_only_its_links(old cluster) and @links[from].handed_over.has(message) {
+    @hears_only_its_links(cluster)
+  }
 
   replies = cluster.deliver(from, @id, message)
   spec delivered = cluster
   for at, reply in replies {
     invariant @has_only_sent_since(old self) and cluster.has_advanced(@id, delivered)
-    invariant @forges_nothing(cluster)
+    invariant @forges_nothing(cluster) and cluster.has_heard_no_peer_since(@id, delivered)
     invariant every said: Message {
       if @withholds(said, cluster) { replies[at..].has(said) }
     }
@@ -202,7 +215,7 @@ fn Station.hear(
 pub fn Station.broadcast(edit self, first: Message, edit cluster: Cluster, edit rng: random.Rng) {
   proved require @belongs_to(cluster) and @forges_nothing(cluster) and cluster.can_say(@id, first)
   claim @has_only_sent_since(old self) and cluster.has_advanced(@id, old cluster)
-  claim @forges_nothing(cluster)
+  claim @forges_nothing(cluster) and cluster.has_heard_no_peer_since(@id, old cluster)
   claim every message: Message {
     if @withholds(message, cluster) {
       message != first and (old self).withholds(message, old cluster)
@@ -239,6 +252,7 @@ fn Station.say(
   proved require @belongs_to(cluster) and @forges_nothing(cluster) and cluster.can_say(@id, message)
   claim @has_only_sent_since(old self) and cluster.has_advanced(@id, old cluster)
   claim @forges_nothing(cluster) and every reply in result { cluster.can_say(@id, reply) }
+  claim cluster.has_heard_no_peer_since(@id, old cluster)
   claim every said: Message {
     if @withholds(said, cluster) {
       result.has(said) or (said != message and (old self).withholds(said, old cluster))
