@@ -90,6 +90,8 @@ pub fn Cluster.new(plan: Plan, readings: [Reading], faulty: [Bool]) -> Cluster {
         faulty[a] or faulty[b] or readings[a] - readings[b] <= plan.span
       })
 
+  claim (fails Refusal.too_many_faulty) == (3 * faulty.count(is_faulty => is_faulty) >= plan.size)
+
   if faulty.count(is_faulty => is_faulty) > max_faulty(plan.size) { fail Refusal.too_many_faulty }
   for a, high in readings {
     for b, low in readings {

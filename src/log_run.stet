@@ -4,7 +4,8 @@ import ./network { Conditions }
 import ./plan { Plan }
 import ./reading { Range }
 import ./sample_log { SampleLog }
-import ./simulation { Plant, Simulation, starting_cluster }
+import ./simulation { Plant, Simulation, has_few_faulty, is_within_span, starting_cluster }
+import ./station { Sensor }
 
 pub type Verdict = agreed(Range) | missed_deadline | refused(Refusal)
 
@@ -12,6 +13,23 @@ pub type Verdict = agreed(Range) | missed_deadline | refused(Refusal)
 pub data Outcome { verdict: Verdict, ticks: Int = 0, stale: Int = 0 }
 
 pub fn Outcome.is_agreed(self) -> Bool { @verdict is :agreed(_) }
+
+// Whether an outcome keeps the rules of a single run on these sensors.
+spec fn Outcome.keeps_rules(self, sensors: [Sensor], plan: Plan, deadline: Size?) -> Bool {
+  if not (has_few_faulty(sensors) and is_within_span(sensors, plan)) {
+    reason: Refusal = if has_few_faulty(sensors) { :wider_than_span } else { :too_many_faulty }
+    return @verdict == :refused(reason) and @ticks == 0 and @stale == 0
+  }
+
+  match @verdict {
+    :agreed(range) => range.high - range.low <= plan.tolerance
+      and (any sensor in sensors { sensor.fault is none and sensor.reading <= range.low })
+      and (any sensor in sensors { sensor.fault is none and sensor.reading >= range.high })
+      and (deadline is not some(last) or @ticks <= last)
+    :missed_deadline => deadline is some(last) and @ticks == last
+    :refused(_) => false
+  }
+}
 
 // Returns an outcome for each sample. Each has the whole deadline to itself.
 pub fn run_log(
@@ -23,9 +41,17 @@ pub fn run_log(
 ) -> List<Outcome> {
   require plan.size == log.names.size
   claim result.size == log.samples.size
+  claim every at, sample in log.samples { result[at].keeps_rules(sample.sensors(), plan, deadline) }
+
+  claim before Simulation.start(_, _, plant) { plant.network.conditions == conditions }
 
   var plant = Plant(conditions, seed), outcomes = List<Outcome>()
-  for sample in log.samples {
+  for at, sample in log.samples {
+    invariant plant.network.conditions == conditions and outcomes.size == at
+    invariant every done in 0..at {
+      outcomes[done].keeps_rules(log.samples[done].sensors(), plan, deadline)
+    }
+
     sensors = sample.sensors()
     cluster = starting_cluster(plan, sensors) catch refusal {
       outcomes.push(Outcome { verdict: :refused(refusal) })
@@ -43,5 +69,11 @@ pub fn run_log(
 }
 
 pub fn verdict_of(simulation: Simulation) -> Verdict {
+  claim if simulation.all_honest_finished() {
+    result is :agreed(range) and simulation.agreement() == range
+  } else {
+    result is :missed_deadline
+  }
+
   if simulation.agreement() is some(range) { :agreed(range) } else { :missed_deadline }
 }

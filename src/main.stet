@@ -68,15 +68,17 @@ fn explain(refusal: Refusal, plan: Plan) -> Text {
   }
 }
 
-// Whether the simulation has the plan, the sensors and the network that the engineer asked for.
-spec fn is_as_asked(simulation: Simulation, options: Options) -> Bool {
-  plan = simulation.cluster.plan
-  conditions = simulation.network.conditions
+spec fn has_settings(plan: Plan, conditions: Conditions, options: Options) -> Bool {
   plan.tolerance == options.tolerance
     and plan.span == (options.span else widest_span)
     and conditions.loss == options.loss
     and conditions.repeat == options.repeat
     and conditions.max_delay == options.max_delay
+}
+
+// Whether the simulation has the plan, the sensors and the network that the engineer asked for.
+spec fn is_as_asked(simulation: Simulation, options: Options) -> Bool {
+  has_settings(simulation.cluster.plan, simulation.network.conditions, options)
     and simulation.stations.size == options.sensors.size
     and every id, word in options.sensors {
       parse_sensor(word) returns sensor and simulation.stations[id].sensor == sensor
@@ -119,6 +121,20 @@ fn main() -> u8 {
 
   claim every report(simulation) returned _ {
     result == if simulation.all_honest_finished() { 0 } else { 1 }
+  }
+
+  // Likewise for a log: it's the one that was read, and it's run as was asked.
+  claim before run_log(log, plan, conditions, seed, deadline) {
+    any cli.read<Options>(_, _, _, _, _) returned options {
+      read_log returned log
+        and has_settings(plan, conditions, options)
+        and (seed, deadline) == (options.seed, options.deadline)
+    }
+  }
+
+  claim before log_report(log, plan, outcomes, _) { run_log(log, plan, _, _, _) returned outcomes }
+  claim every log_report(_, _, outcomes, _) returned _ {
+    result == if (every outcome in outcomes { outcome.verdict is :agreed(_) }) { 0 } else { 1 }
   }
 
   claim report called or log_report called or result == 2

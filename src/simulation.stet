@@ -3,7 +3,7 @@ part proofs/draining
 
 import random
 import ./ballot { NodeId }
-import ./cluster { Cluster }
+import ./cluster { Cluster, Refusal }
 import ./network { Conditions, Envelope, Network }
 import ./node { Message }
 import ./plan { Plan }
@@ -113,6 +113,16 @@ pub spec fn Simulation.is_among_honest_readings(self, value: Reading) -> Bool {
     and (any station in @stations { station.is_honest() and station.sensor.reading >= value })
 }
 
+pub spec fn has_few_faulty(sensors: [Sensor]) -> Bool {
+  3 * sensors.count(sensor => sensor.fault is not none) < sensors.size
+}
+
+pub spec fn is_within_span(sensors: [Sensor], plan: Plan) -> Bool {
+  every a in sensors, b in sensors {
+    a.fault is not none or b.fault is not none or a.reading - b.reading <= plan.span
+  }
+}
+
 pub fn Simulation.new(
   plan: Plan,
   sensors: [Sensor],
@@ -124,11 +134,7 @@ pub fn Simulation.new(
     result.simulates(plan, sensors, conditions) and result.now == 0
   }
 
-  claim succeeds
-    == (3 * sensors.count(sensor => sensor.fault is not none) < sensors.size
-      and every a in sensors, b in sensors {
-        a.fault is not none or b.fault is not none or a.reading - b.reading <= plan.span
-      })
+  claim succeeds == (has_few_faulty(sensors) and is_within_span(sensors, plan))
 
   Simulation.start(starting_cluster(plan, sensors), sensors, Plant(conditions, seed))
 }
@@ -146,6 +152,8 @@ pub spec fn is_starting_from(cluster: Cluster, sensors: [Sensor]) -> Bool {
 pub fn starting_cluster(plan: Plan, sensors: [Sensor]) -> Cluster {
   require sensors.size == plan.size
   claim if succeeds { result.plan == plan and is_starting_from(result, sensors) }
+  claim succeeds == (has_few_faulty(sensors) and is_within_span(sensors, plan))
+  claim (fails Refusal.too_many_faulty) == not has_few_faulty(sensors)
 
   Cluster(
     plan,
