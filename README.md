@@ -48,6 +48,8 @@ The first table shows the honest nodes' values after each round that all of them
 | `--max-delay` | the most ticks that a packet takes, up to 1,000 | 5 |
 | `--seed` | the same seed gives the same run | 1 |
 | `--deadline` | give up after this many ticks | never |
+| `--log` | a log of samples to run in place of the readings, or `-` for standard input | |
+| `--drift` | with a log, how far outside the agreed range a reading may be | no checks |
 
 It exits with 0 if the honest nodes agreed, with 1 if the deadline came first, and with 2 if the
 command line is refused.
@@ -58,6 +60,44 @@ still counts as honest. So `7 7 900` agrees on 453.5, unless a `--span` refuses 
 Every node checks every peer with every other, so the cost grows steeply. On the default network, 31
 nodes take about half a second, and 100 take about half a minute and 1.5 GB. Long delays cost more.
 With `--max-delay 1000`, 100 nodes need 7 GB or more, and 31 nodes at `--loss 99` take two minutes.
+
+## A log of samples
+A log is comma-separated, without quoting. Its first line has a title and the nodes' names. Each
+later line has a label and the nodes' readings, with any faults, which last for that sample alone.
+An empty reading is a dead node. Blank lines and spaces around cells are ignored.
+
+    $ cat log.csv
+    time,A,B,C,D
+    08:00,7.1,7.2,7.3,9
+    08:05,7.1,,7.3,9:stuck
+    08:10,7.1,7.2,7.3,
+    08:15,7.1,7.2,7.3,90
+    08:20,7.2,7.3,7.4,12
+    $ tmp/main -t 0.1 --span 14 --drift 0.5 --log log.csv
+    4 nodes. The rules bear up to 1, and run 8 rounds.
+
+    sample  faulty  ticks  stale  verdict
+    08:00   0       111    0      Agreed on 7.25.
+    08:05   2       0      0      Too many faulty nodes. Do not dose.
+    08:10   1       302    1      Agreed on 7.2.
+    08:15   0       0      0      Readings wider than the span. Do not dose.
+    08:20   0       100    2      Agreed on 7.35.
+
+    Check D: off from 08:00 to 08:20, 3 samples.
+    Agreed on 3 of 5 samples.
+
+The samples run in order over one network, and the nodes start afresh for each. Packets in flight
+stay in flight. Each copy that arrives during a later sample is counted there as stale, and dropped.
+Deadlines and crashes count from a sample's start. A sample with a third or more faulty, or with
+honest readings wider than the span, isn't run, and the log goes on.
+
+With `--drift`, a node is off in an agreed sample if its reading is empty, or more than that amount
+outside the agreed range. Three or more agreed samples running in which it's off get a `Check` line.
+Samples without agreement are passed over.
+
+It exits with 0 if every sample agreed, and otherwise with 1. A bad log is refused whole, with 2,
+and its first bad line is named. Each sample costs about what a single run does: a day's 1,440
+samples from four nodes, with the options above, take a quarter of a second.
 
 ## The rules that a node follows
 With n nodes, f is the most that are fewer than a third, and a quorum is n - f. In each round:
@@ -72,7 +112,7 @@ With n nodes, f is the most that are fewer than a third, and a quorum is n - f. 
 Each round at least halves the gap between honest nodes, so they stop after enough rounds to halve
 the span down to the tolerance (src/plan.stet). Messages are sent again until they're acknowledged
 (src/link.stet). src/node.stet puts the rounds together, src/station.stet joins a node to its links,
-and src/simulation.stet runs them all.
+and src/simulation.stet runs them all on one sample. src/log_run.stet does that for each in a log.
 
 ## What's proved
 These hold for any number of nodes with fewer than a third faulty, for anything that the faulty ones
@@ -98,7 +138,7 @@ send, and however messages are lost, reordered or repeated. The longer arguments
 - So the honest nodes have all finished, unless a link between two of them has a message to resend.
 - Nobody poses as an honest node: what's delivered in its name, it really said.
 
-**The command** (src/main.stet, src/simulation.stet, src/report.stet)
+**The command, for a single run** (src/main.stet, src/simulation.stet, src/report.stet)
 - The run that's reported has the readings, faults, tolerance and span that were read from the
   command line, and its network is set to the loss, repeats and delay that were.
 - A run ends with an honest node unfinished only at the deadline, and never goes past that.
@@ -110,7 +150,20 @@ send, and however messages are lost, reordered or repeated. The longer arguments
   out no honest node.
 - The program's own code never indexes out of range, overflows a reading or breaks a precondition.
   That leaves out its libraries, running out of memory, and a count of ticks, packets, messages,
-  rounds or nodes that passes 2^53.
+  rounds, nodes or samples that passes 2^53.
+
+**A log** (src/simulation.stet, src/log_run.stet, src/drift.stet, src/main.stet)
+- Nothing sent during one sample counts in another. What a node counts as a peer's voice, even a
+  liar's, that peer queued for it in this sample. A stale packet changes nothing but the count.
+- What's proved above of the nodes and of retransmission holds in each sample.
+- A sample's agreed range lies within its own honest readings, and is no wider than the tolerance.
+- A sample isn't run just when a third or more are faulty, or else its honest readings are wider
+  than the span. It then has no ticks. One that's run agrees in time, or stops on its deadline's
+  tick.
+- The log that was read is run with the tolerance, span, loss, repeats, delay and deadline that
+  were. The exit code is 0 if every sample agreed, and otherwise 1.
+- A spell that's found has three or more agreed samples, counts them rightly, and has its node off
+  in every one.
 
 ## Where the proofs stop
 It isn't proved that a run ends. The proofs show that a link wastes no packet that it's given, and
@@ -122,6 +175,12 @@ These are only tested too:
 - that the network loses, repeats and delays packets as much as it's set to, and that the seed
   decides the run
 - the liars' tactics, that their lies reach the honest nodes, and that a crashed node falls silent
-- reading the options and the readings from text, the defaults, and that a valid command is accepted
+- reading the options, the readings and the log from text, the defaults, and that a valid command is
+  accepted
+- that a log's first sample runs as it would alone, that packets stay in flight from one sample to
+  the next, and that a sample's row has the agreed range, ticks and stale packets of its run
+- that every spell is found, whole and in order, by the `--drift` that was given, and that `--drift`
+  changes nothing else
+- that a late sample costs no more than an early one, in logs of up to 300,000
 - the report's text: that the verdict's line gives the agreed range, the tables, the finishing
-  times, how numbers are written, and printing it
+  times, the `Check` lines, how numbers are written, and printing it
