@@ -50,8 +50,6 @@ pub fn find_spells(log: SampleLog, outcomes: [Outcome], drift: Drift) -> List<Sp
 
   var spells = List<Spell>()
   for node in 0..log.names.size {
-    invariant every spell in spells { spell.is_borne_out(log, outcomes, drift) }
-
     var was_off = false
     for at, sample in log.samples {
       invariant every spell in spells { spell.is_borne_out(log, outcomes, drift) }

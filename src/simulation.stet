@@ -357,6 +357,9 @@ pub proof fn only_this_sample_counts(simulation: Simulation, from: NodeId, to: N
     }
   }
 
+  // What was heard was handed over by the link.
   prove simulation.stations[to].hears_only_its_links(simulation.cluster)
+
+  // What was handed over was queued at its other end.
   prove simulation.stations[from].links[to].feeds(simulation.stations[to].links[from])
 }
