@@ -1,8 +1,14 @@
 # Notes
 
 ## Open questions about the spec
-- **In a log, is a fault with no reading, such as `:stuck`, an empty reading?** It's taken to be a
-  bad reading, as it is on the command line, and the log is refused. Only an empty cell is empty.
+- **What should `--step` do when the nearest multiple isn't safe?** It can be outside the honest
+  readings, or put two nodes further apart than the tolerance. Rules 1 and 2 are taken to come
+  first, so just then a node takes the multiple on its other side. If the honest range has no
+  multiple at all, the values stay as they are: 7.21 to 7.24 with a step of 0.1 still gives
+  `Agreed on 7.225.` and exit code 0. Should that say "Do not dose"?
+- **Who would choose the multiple in a real plant?** A node can't tell whether it's safe, since it
+  doesn't know who's honest or where its peers will end. In the ticket's first case, 7.2 is only in
+  range because the node that reads 7.03 is honest. So the simulator chooses, knowing both.
 
 ## Rules that must always hold
 While fewer than a third of the nodes are faulty:
@@ -20,6 +26,12 @@ In a log:
 8. Each sample keeps every rule of a single run, with its own honest nodes and readings. The exit
    code is 0 only if every sample agreed.
 9. `--drift` adds the `Check` lines, and changes nothing else.
+
+With `--step`, rules 1 to 9 hold of the values that are shown, and:
+
+10. A run without it answers as if there were no such option.
+11. With the same seed, it changes no count of rounds, ticks or packets.
+12. A final value that's already a multiple of the step stays as it is.
 
 ## Other rules
 - A sensor that has drifted, but follows the rules, is honest, and its reading widens the honest
@@ -47,8 +59,17 @@ In a log:
 - A sample that isn't run leaves the network as it was, so the packets in flight are stale in the
   next one that takes any ticks. Those still in flight when the log ends aren't counted.
 - A sample with both too many faulty nodes and too wide a span is reported as having too many.
+- In a log, a cell with a fault but no reading, such as `:dead`, is refused. Only an empty cell is
+  empty.
 - A log is in UTF-8. Names that differ only in case are different, and labels may repeat. A line of
   only commas isn't blank. A control character in a name or a label is shown as U+FFFD.
 - A node with a reading, even `7:dead`, is off or not by that reading. One that's exactly `--drift`
   outside the agreed range isn't off.
 - A spell's count, and its first and last labels, are of agreed samples alone.
+- With `--step`, a node takes the multiple that's nearest to its last round's value, of those within
+  the honest readings. Of two equally near it takes the lower, below zero too.
+- If those multiples are further apart than the tolerance, the nodes at one end come in by a step.
+  It's the end that was rounded further outward, or the high one if they're level.
+- A node that finished before a missed deadline shows the multiple that it would with no deadline,
+  so that rule 5 holds. To find that, a copy of the run goes on to its end, unreported.
+- The step may be more than the tolerance, and needn't divide it.
