@@ -10,6 +10,9 @@ pub type Tolerance = Amount where it > 0
 // The most that two honest readings may differ by.
 pub type Span = Amount where it >= 0
 
+// The pump is set in whole multiples of this, counted from zero.
+pub type Step = Amount where it > 0
+
 pub const widest_span: Span = max_reading * 2
 
 // The widest that a gap can be, in millionths, after it's been halved so many times.
