@@ -11,6 +11,7 @@ import ./node { Message, Node }
 import ./plan { Plan, halved }
 import ./reading { Amount, Range, Reading }
 import ./round { count_confirmed, survives_trim }
+import ./step { nearest_in, safe_multiples }
 
 // The ways in which a cluster could start outside what the rules can promise anything for.
 pub type Refusal = too_many_faulty | wider_than_span
@@ -167,6 +168,19 @@ pub fn Cluster.final_values(self) -> List<Reading?> {
   }
 
   List.filled_by(@nodes.size, id => if @faulty[id] { none } else { @nodes[id].final_value() })
+}
+
+// What each honest node passes to its pump: its final value, moved onto the plan's step if there is
+// one. It takes an observer to do that safely, and every final value has a say in it.
+pub fn Cluster.pump_values(self) -> List<Reading?> {
+  require @is_finished()
+
+  finals = @final_values()
+  step = @plan.step else return finals
+  (some(readings), some(ends)) =
+    (@honest_range(0), @honest_range(@plan.rounds)) else panic("the honest nodes have finished")
+  multiples = safe_multiples(ends, readings, step, @plan.tolerance) else return finals
+  finals.map(final => final.map(value => nearest_in(multiples, value, step)))
 }
 
 pub fn Cluster.is_finished(self) -> Bool {

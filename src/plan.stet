@@ -25,12 +25,14 @@ pub type Plan {
   pub readonly size: ClusterSize,
   pub readonly span: Span,
   pub readonly tolerance: Tolerance,
+  pub readonly step: Step?,
   pub readonly rounds: Size,
 }
   claim @rounds >= 1 and halved(@span.units, @rounds) <= @tolerance.units
 
-pub fn Plan.new(size: ClusterSize, span: Span, tolerance: Tolerance) -> Plan {
+pub fn Plan.new(size: ClusterSize, span: Span, tolerance: Tolerance, step: Step? = none) -> Plan {
   claim result.size == size and result.span == span and result.tolerance == tolerance
+  claim result.step == step
   claim result.rounds < 64
 
   var rounds = 1, gap = span.units.ceil_div(2)
@@ -43,5 +45,5 @@ pub fn Plan.new(size: ClusterSize, span: Span, tolerance: Tolerance) -> Plan {
     rounds += 1
   }
 
-  Plan { size, span, tolerance, rounds }
+  Plan { size, span, tolerance, step, rounds }
 }

@@ -56,7 +56,7 @@ fn progress(cluster: Cluster) -> Text {
 
 fn nodes(simulation: Simulation) -> Text {
   var rows: List<List<Text>> = [["node", "reading", "final", "status"]]
-  for id, final in simulation.cluster.final_values() {
+  for id, final in simulation.pump_values() {
     station = simulation.stations[id]
     rows.push([
       "{id + 1}",

@@ -103,9 +103,7 @@ pub spec fn Simulation.honest_links_are_drained(self) -> Bool {
 }
 
 pub spec fn Simulation.is_honest_final(self, value: Reading) -> Bool {
-  any id, station in @stations {
-    station.is_honest() and @cluster.nodes[id].final_value() == value
-  }
+  any id, station in @stations { station.is_honest() and @cluster.pump_values()[id] == value }
 }
 
 pub spec fn Simulation.is_among_honest_readings(self, value: Reading) -> Bool {
@@ -256,7 +254,21 @@ pub fn Simulation.run(edit self, deadline: Int?) {
   }
 }
 
-// The range of the honest nodes' final values, once they all have one.
+// What each node has passed to its pump, or none for one that's faulty or hasn't finished.
+pub fn Simulation.pump_values(self) -> List<Reading?> {
+  if @cluster.is_finished() { return @cluster.pump_values() }
+  finals = @cluster.final_values()
+  if @cluster.plan.step is none or finals.all(final => final is none) { return finals }
+
+  // A node can't take its value back, so it has to leave room for those that finish later. A copy
+  // of the run shows where they will. It does end, since packets got through to the first node.
+  var rest = copy self
+  rest.run(deadline: none)
+  values = rest.cluster.pump_values()
+  List.filled_by(finals.size, id => if finals[id] is none { none } else { values[id] })
+}
+
+// The range of the values that the honest nodes pass to their pumps, once they all have one.
 pub fn Simulation.agreement(self) -> Range? {
   claim never panics
   claim (result is not none) == @all_honest_finished()
@@ -283,7 +295,7 @@ pub fn Simulation.agreement(self) -> Range? {
   }
 
   if not @cluster.is_finished() { return none }
-  finals = @cluster.final_values()
+  finals = @cluster.pump_values()
   values = finals.filter_map(final => final)
   prove any id, is_faulty in @cluster.faulty { not is_faulty and finals[id] is not none }
   (some(low), some(high)) = (values.min(), values.max()) else panic("most nodes are honest")
