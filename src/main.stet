@@ -1,5 +1,5 @@
-// dose --tolerance AMOUNT READING[:FAULT]...
-// dose --tolerance AMOUNT --log FILE [--drift AMOUNT]
+// dose --tolerance AMOUNT [--step AMOUNT] READING[:FAULT]...
+// dose --tolerance AMOUNT [--step AMOUNT] --log FILE [--drift AMOUNT]
 //
 // Exits with 0 if the honest nodes agreed on every sample, with 1 if they didn't, and with 2 if the
 // command line or the log is wrong.
@@ -14,7 +14,7 @@ import ./drift { Drift }
 import ./input { Mistake, parse_sensor }
 import ./log_run { run_log }
 import ./network { Conditions, Delay, Percent }
-import ./plan { Plan, Span, Tolerance, widest_span }
+import ./plan { Plan, Span, Step, Tolerance, widest_span }
 import ./reading { shown }
 import ./report { log_report, report }
 import ./sample_log { SampleLog }
@@ -27,6 +27,7 @@ import ./simulation { Simulation }
 data Options {
   sensors: List<Text>,
   tolerance: Tolerance,  // how far apart the honest nodes may end
+  step: Step?,           // end on multiples of this, where the honest range and tolerance allow
   span: Span?,           // the most that honest readings can differ by, which saves rounds
   loss: Percent = 20,    // the percentage of packets that are lost
   repeat: Percent = 10,  // the percentage of the rest that arrive twice
@@ -45,6 +46,7 @@ data Options {
 Options is cli.Cli {
   sensors as "READING",
   tolerance as "-t --tolerance AMOUNT",
+  step as "--step AMOUNT",
   span as "--span AMOUNT",
   loss as "--loss PERCENT",
   repeat as "--repeat PERCENT",
@@ -54,7 +56,9 @@ Options is cli.Cli {
   drift as "--drift AMOUNT"
 }
 
-fn Options.plan(self, size: ClusterSize) -> Plan { Plan(size, @span else widest_span, @tolerance) }
+fn Options.plan(self, size: ClusterSize) -> Plan {
+  Plan(size, @span else widest_span, @tolerance, @step)
+}
 
 fn Options.conditions(self) -> Conditions {
   Conditions { loss: @loss, repeat: @repeat, max_delay: @max_delay }
@@ -70,6 +74,7 @@ fn explain(refusal: Refusal, plan: Plan) -> Text {
 
 spec fn has_settings(plan: Plan, conditions: Conditions, options: Options) -> Bool {
   plan.tolerance == options.tolerance
+    and plan.step == options.step
     and plan.span == (options.span else widest_span)
     and conditions.loss == options.loss
     and conditions.repeat == options.repeat
