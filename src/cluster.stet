@@ -8,10 +8,10 @@ part proofs/counting, proofs/vouching, proofs/honest_range, proofs/agreement, pr
 import ./ballot { NodeId, max_faulty, quorum }
 import ./cross_check { CrossCheck }
 import ./node { Message, Node }
-import ./plan { Plan, halved }
+import ./plan { Plan, Step, halved }
 import ./reading { Amount, Range, Reading }
 import ./round { count_confirmed, survives_trim }
-import ./step { nearest_in, safe_multiples }
+import ./step { is_multiple, nearest_in, nearest_multiple, safe_multiples }
 
 // The ways in which a cluster could start outside what the rules can promise anything for.
 pub type Refusal = too_many_faulty | wider_than_span
@@ -170,15 +170,81 @@ pub fn Cluster.final_values(self) -> List<Reading?> {
   List.filled_by(@nodes.size, id => if @faulty[id] { none } else { @nodes[id].final_value() })
 }
 
+// Whether a multiple of the step lies within the honest readings.
+pub spec fn Cluster.spans_multiple(self, step: Step) -> Bool {
+  any value: Reading {
+    is_multiple(value, step) and is_in_honest_range(@nodes, @faulty, value)
+  }
+}
+
+// Whether the multiples nearest to the final values are within the honest readings, and within the
+// tolerance of each other.
+pub spec fn Cluster.nearest_are_safe(self, step: Step) -> Bool {
+  every a in 0..@nodes.size, b in 0..@nodes.size {
+    if is_honest(@faulty, a)
+        and is_honest(@faulty, b)
+        and @nodes[a].final_value() is some(ours)
+        and @nodes[b].final_value() is some(theirs) {
+      nearest_multiple(ours, step) - nearest_multiple(theirs, step) <= @plan.tolerance.units
+        and (any id, node in @nodes {
+          not @faulty[id] and node.reading.units <= nearest_multiple(ours, step)
+        })
+        and (any id, node in @nodes {
+          not @faulty[id] and node.reading.units >= nearest_multiple(ours, step)
+        })
+    }
+  }
+}
+
+// Whether a node with this final value may pass that one to its pump.
+pub spec fn Cluster.follows_step(self, final: Reading, passed: Reading) -> Bool {
+  step = @plan.step else return passed == final
+  (passed.units - final.units).abs() < step.units
+    and (if is_multiple(final, step) { passed == final })
+    and (if @spans_multiple(step) { is_multiple(passed, step) } else { passed == final })
+    and (if @nearest_are_safe(step) { passed.units == nearest_multiple(final, step) })
+}
+
 // What each honest node passes to its pump: its final value, moved onto the plan's step if there is
 // one. It takes an observer to do that safely, and every final value has a say in it.
 pub fn Cluster.pump_values(self) -> List<Reading?> {
-  require @is_finished()
+  proved require every id, node in @nodes { @faulty[id] or node.final_value() is not none }
+  claim result.size == @nodes.size
+  claim every id, passed in result { (passed is none) == @faulty[id] }
+  claim every id, passed in result {
+    if passed is some(value) {
+      @nodes[id].final_value() is some(final) and @follows_step(final, value)
+    }
+  }
+
+  // No step takes a pump outside the honest readings, or further than the tolerance from another.
+  claim every passed in result {
+    if passed is some(value) { is_in_honest_range(@nodes, @faulty, value) }
+  }
+
+  claim every first in result, second in result {
+    if first is some(a) and second is some(b) { a - b <= @plan.tolerance }
+  }
 
   finals = @final_values()
   step = @plan.step else return finals
   (some(readings), some(ends)) =
     (@honest_range(0), @honest_range(@plan.rounds)) else panic("the honest nodes have finished")
+  prove if @nearest_are_safe(step) {
+    readings.low.units <= nearest_multiple(ends.low, step)
+      and nearest_multiple(ends.high, step) <= readings.high.units
+      and nearest_multiple(ends.high, step) - nearest_multiple(ends.low, step)
+        <= @plan.tolerance.units
+  }
+
+  prove every value: Reading {
+    if ends.has(value) {
+      nearest_multiple(ends.low, step)
+        <= nearest_multiple(value, step)
+        <= nearest_multiple(ends.high, step)
+    }
+  }
+
   multiples = safe_multiples(ends, readings, step, @plan.tolerance) else return finals
   finals.map(final => final.map(value => nearest_in(multiples, value, step)))
 }

@@ -9,6 +9,7 @@ import ./node { Message }
 import ./plan { Plan }
 import ./reading { Range, Reading }
 import ./station { Sensor, Station }
+import ./step { is_multiple }
 
 // All that's left of one sample when the next starts. It has no nodes and no links, so they can't
 // remember or resend anything.
@@ -103,7 +104,8 @@ pub spec fn Simulation.honest_links_are_drained(self) -> Bool {
 }
 
 pub spec fn Simulation.is_honest_final(self, value: Reading) -> Bool {
-  any id, station in @stations { station.is_honest() and @cluster.pump_values()[id] == value }
+  @all_honest_finished()
+    and any id, station in @stations { station.is_honest() and @cluster.pump_values()[id] == value }
 }
 
 pub spec fn Simulation.is_among_honest_readings(self, value: Reading) -> Bool {
@@ -256,6 +258,34 @@ pub fn Simulation.run(edit self, deadline: Int?) {
 
 // What each node has passed to its pump, or none for one that's faulty or hasn't finished.
 pub fn Simulation.pump_values(self) -> List<Reading?> {
+  claim result.size == @stations.size
+  claim every id, passed in result {
+    (passed is not none)
+      == (@stations[id].is_honest() and @cluster.nodes[id].final_value() is not none)
+  }
+
+  // Even if the deadline came first, each is safe to dose by, and a multiple stays as it is.
+  claim every passed in result {
+    if passed is some(value) { @is_among_honest_readings(value) }
+  }
+
+  claim every first in result, second in result {
+    if first is some(a) and second is some(b) { a - b <= @cluster.plan.tolerance }
+  }
+
+  claim every id, passed in result {
+    if passed is some(value) and @cluster.nodes[id].final_value() is some(final) {
+      if @cluster.plan.step is not some(step) or is_multiple(final, step) { value == final }
+    }
+  }
+
+  claim if @all_honest_finished() { result == @cluster.pump_values() }
+
+  prove every id, node in @cluster.nodes {
+    node.reading == @stations[id].sensor.reading
+      and @cluster.faulty[id] != @stations[id].is_honest()
+  }
+
   if @cluster.is_finished() { return @cluster.pump_values() }
   finals = @cluster.final_values()
   if @cluster.plan.step is none or finals.all(final => final is none) { return finals }
@@ -265,6 +295,16 @@ pub fn Simulation.pump_values(self) -> List<Reading?> {
   var rest = copy self
   rest.run(deadline: none)
   values = rest.cluster.pump_values()
+  prove every id, node in rest.cluster.nodes {
+    node.reading == @stations[id].sensor.reading
+      and rest.cluster.faulty[id] != @stations[id].is_honest()
+      and (finals[id] is none or node.final_value() == finals[id])
+  }
+
+  prove every passed in values {
+    if passed is some(value) { @is_among_honest_readings(value) }
+  }
+
   List.filled_by(finals.size, id => if finals[id] is none { none } else { values[id] })
 }
 

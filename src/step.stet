@@ -4,10 +4,51 @@
 import ./plan { Step, Tolerance }
 import ./reading { Amount, Range, Reading }
 
+pub spec fn is_multiple(value: Amount, step: Step) -> Bool {
+  value.units.floor_mod(step.units) == 0
+}
+
+// In millionths. It's at most half a step below the value, and less than half a step above.
+pub spec fn nearest_multiple(value: Reading, step: Step) -> Int {
+  claim result.floor_mod(step.units) == 0
+  claim -step.units <= 2 * (result - value.units) < step.units
+
+  (value.units + (step.units - 1) / 2).floor_div(step.units) * step.units
+}
+
 // Returns the multiples that the nodes may choose among, or none if the honest readings have none.
 // `finals` is the range of all the honest nodes' final values.
 pub fn safe_multiples(finals: Range, readings: Range, step: Step, tolerance: Tolerance) -> Range? {
   require readings.has(finals.low), readings.has(finals.high), finals.width() <= tolerance
+  claim (result is none)
+    == every value: Reading { not (readings.has(value) and is_multiple(value, step)) }
+  claim if result is some(safe) {
+    is_multiple(safe.low, step)
+      and is_multiple(safe.high, step)
+      and readings.has(safe.low)
+      and readings.has(safe.high)
+      and safe.width() <= tolerance
+  }
+
+  // No node has to move by a whole step.
+  claim if result is some(safe) {
+    safe.low.units - finals.low.units < step.units
+      and finals.high.units - safe.high.units < step.units
+  }
+
+  // One that's already on a multiple doesn't have to move at all.
+  claim every value: Reading {
+    if finals.has(value) and is_multiple(value, step) { result is some(safe) and safe.has(value) }
+  }
+
+  // It only departs from the nearest multiples if they aren't safe.
+  spec lowest = nearest_multiple(finals.low, step)
+  spec highest = nearest_multiple(finals.high, step)
+  claim if readings.low.units <= lowest
+      and highest <= readings.high.units
+      and highest - lowest <= tolerance.units {
+    result is some(safe) and safe.low.units == lowest and safe.high.units == highest
+  }
 
   honest = try multiples_in(readings, step)
   (low, high) = (nearest_in(honest, finals.low, step), nearest_in(honest, finals.high, step))
@@ -24,6 +65,17 @@ pub fn safe_multiples(finals: Range, readings: Range, step: Step, tolerance: Tol
 
 // Returns the lowest and highest multiples in a range, if it has any.
 fn multiples_in(range: Range, step: Step) -> Range? {
+  claim every value: Reading {
+    if range.has(value) and is_multiple(value, step) { result is some(found) and found.has(value) }
+  }
+
+  claim if result is some(found) {
+    is_multiple(found.low, step)
+      and is_multiple(found.high, step)
+      and 0 <= found.low.units - range.low.units < step.units
+      and 0 <= range.high.units - found.high.units < step.units
+  }
+
   low = range.low.units.ceil_div(step.units) * step.units
   high = range.high.units.floor_div(step.units) * step.units
   if low > high { return none }
@@ -32,6 +84,12 @@ fn multiples_in(range: Range, step: Step) -> Range? {
 
 // Returns the multiple in the range that's nearest to the value, or the lower of two equally near.
 pub fn nearest_in(multiples: Range, value: Reading, step: Step) -> Reading {
+  proved require is_multiple(multiples.low, step), is_multiple(multiples.high, step)
+  claim is_multiple(result, step)
+  claim if multiples.has(value) and is_multiple(value, step) { result == value }
+  claim result.units
+    == nearest_multiple(value, step).clamp(multiples.low.units, multiples.high.units)
+
   if value <= multiples.low { return multiples.low }
   if value >= multiples.high { return multiples.high }
 
