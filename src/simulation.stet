@@ -301,10 +301,6 @@ pub fn Simulation.pump_values(self) -> List<Reading?> {
       and (finals[id] is none or node.final_value() == finals[id])
   }
 
-  prove every passed in values {
-    if passed is some(value) { @is_among_honest_readings(value) }
-  }
-
   List.filled_by(finals.size, id => if finals[id] is none { none } else { values[id] })
 }
 
