@@ -27,6 +27,10 @@ liars="1:crash 1:dead 9:stuck 9:stuck 9:two-faced 9:two-faced 9:parrot 9:parrot 
 grep -q 'run 61 rounds' out
 expect_agreement 21 -1000000000000 1000000000000 0.000001
 
+# The largest step has only one multiple among those readings.
+"$PROGRAM" -t 0.000001 --step 9223372036854.775807 -1000000000000 1000000000000 $(seq 19) $liars > out
+expect_agreement 21 0 0 0
+
 # With as many dead nodes as the rules bear, a quorum needs all the rest, so the run only ends if
 # every link between them works. The dead take three places, so that any two nodes are both alive in
 # one of these runs.
