@@ -42,6 +42,7 @@ The first table shows the honest nodes' values after each round that all of them
 | Option | Meaning | Default |
 |-|-|-|
 | `-t`, `--tolerance` | how far apart the honest nodes may end | |
+| `--step` | end on whole multiples of this, where that's safe | no rounding |
 | `--span` | the most that honest readings can differ by, such as 14 for pH, which saves rounds | any gap |
 | `--loss` | the percentage of packets that are lost | 20 |
 | `--repeat` | the percentage of the rest that arrive twice | 10 |
@@ -60,6 +61,27 @@ still counts as honest. So `7 7 900` agrees on 453.5, unless a `--span` refuses 
 Every node checks every peer with every other, so the cost grows steeply. On the default network, 31
 nodes take about half a second, and 100 take about half a minute and 1.5 GB. Long delays cost more.
 With `--max-delay 1000`, 100 nodes need 7 GB or more, and 31 nodes at `--loss 99` take two minutes.
+
+## Ending on a value that the pump can take
+With `--step`, in a single run or a log, each honest node takes the multiple of the step that's
+nearest to the value it would have ended on, or the lower of two equally near. With a step of 0.1,
+7.25 becomes 7.2, and -7.25 becomes -7.3. The `final` column and the verdict show the new values,
+and `--drift` measures from them. The rounds, ticks and packets are the same as without it.
+
+The honest range and the tolerance come first. Where the nearest multiple would break either, a node
+takes the one on its other side. **If the honest readings hold no multiple, the values aren't
+rounded,** and the run still agrees. With `-t 0.1 --step 0.1`, and `--loss 0 --max-delay 1`:
+
+| Readings | Without the step | With it | Why |
+|-|-|-|-|
+| `7.2 7.22 7.23 7.24` | 7.225 | 7.2 | it's the nearest |
+| `7.21 7.22 7.23 7.3` | 7.225 | 7.3 | 7.2 is below every honest reading |
+| `7.21 7.22 7.23 7.24` | 7.225 | 7.225 | 7.2 is below them all, and 7.3 above |
+
+A node can't tell by itself whether a multiple is safe, so the simulator chooses, knowing who's
+honest and where they all end (src/step.stet). If only some nodes have finished by the deadline, it
+runs a copy on to the end to find that out. That takes as long as a run with no deadline, and up to
+twice the memory.
 
 ## A log of samples
 A log is comma-separated, without quoting. Its first line has a title and the nodes' names. Each
@@ -124,7 +146,7 @@ send, and however messages are lost, reordered or repeated. The longer arguments
 - Once all that the honest nodes have said has reached every honest node, they have all finished.
 - A message counts only as its sender's voice, in its own round and on its own topic. A repeat, or a
   second message on that topic, changes nothing.
-- A node never changes its final value.
+- A node never changes its final value, as it is before any `--step`.
 - A cluster is refused just when a third or more of its nodes are faulty, or its honest readings
   differ by more than the span.
 
@@ -165,6 +187,17 @@ send, and however messages are lost, reordered or repeated. The longer arguments
 - A spell that's found has three or more agreed samples, counts them rightly, and has its node off
   in every one.
 
+**A step** (src/step.stet, src/cluster.stet, src/simulation.stet, src/main.stet)
+- The run has the step that was read from the command line. What's proved above of the agreed range
+  holds with it, in a single run and in a log.
+- The final values are within the honest readings, and within the tolerance of each other, even if
+  the deadline came first. One that was already a multiple stays as it is, and so do all of them if
+  there's no step.
+- Once every honest node has finished, each has its nearest multiple, or the lower of two, whenever
+  those are all within the honest readings and the tolerance.
+- Each then has a multiple if the honest readings hold any, and otherwise is as it was. None has
+  moved by as much as a step.
+
 ## Where the proofs stop
 It isn't proved that a run ends. The proofs show that a link wastes no packet that it's given, and
 that the nodes have finished once there's nothing left to resend. That the simulation ticks every
@@ -181,6 +214,10 @@ These are only tested too:
   the next, and that a sample's row has the agreed range, ticks and stale packets of its run
 - that every spell is found, whole and in order, by the `--drift` that was given, and that `--drift`
   changes nothing else
+- that `--step` changes no count of rounds, ticks or packets, and which end gives way if the nearest
+  multiples are too far apart
+- that with `--step` a node never changes its final value, whatever the deadline, and that the copy
+  which runs on past a deadline ends
 - that a late sample costs no more than an early one, in logs of up to 300,000
 - the report's text: that the verdict's line gives the agreed range, the tables, the finishing
   times, the `Check` lines, how numbers are written, and printing it
