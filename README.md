@@ -137,8 +137,9 @@ the span down to the tolerance (src/plan.stet). Messages are sent again until th
 and src/simulation.stet runs them all on one sample. src/log_run.stet does that for each in a log.
 
 ## What's proved
-These hold for any number of nodes with fewer than a third faulty, for anything that the faulty ones
-send, and however messages are lost, reordered or repeated. The longer arguments are in src/proofs/.
+These hold for any number of nodes with fewer than a third faulty, whatever the faulty ones say, and
+however messages are lost, reordered or repeated. A simulated liar chooses only its messages: it
+can't forge a packet's sender, sample or numbering. The longer arguments are in src/proofs/.
 
 **The nodes** (src/cluster.stet, src/node.stet)
 - An honest node's final value is within the range of the honest starting readings.
@@ -146,7 +147,7 @@ send, and however messages are lost, reordered or repeated. The longer arguments
 - Once all that the honest nodes have said has reached every honest node, they have all finished.
 - A message counts only as its sender's voice, in its own round and on its own topic. A repeat, or a
   second message on that topic, changes nothing.
-- A node never changes its final value, as it is before any `--step`.
+- Without `--step`, a node never changes its final value.
 - A cluster is refused just when a third or more of its nodes are faulty, or its honest readings
   differ by more than the span.
 
@@ -161,8 +162,8 @@ send, and however messages are lost, reordered or repeated. The longer arguments
 - Nobody poses as an honest node: what's delivered in its name, it really said.
 
 **The command, for a single run** (src/main.stet, src/simulation.stet, src/report.stet)
-- The run that's reported has the readings, faults, tolerance and span that were read from the
-  command line, and its network is set to the loss, repeats and delay that were.
+- The run that's reported uses the readings, faults, tolerance, span, loss, repeats and delay that
+  were read from the command line.
 - A run ends with an honest node unfinished only at the deadline, and never goes past that.
 - A run's verdict is "Agreed", and its exit code 0, just when every honest node has finished.
   Otherwise they're "Do not dose" and 1.
@@ -175,28 +176,29 @@ send, and however messages are lost, reordered or repeated. The longer arguments
   rounds, nodes or samples that passes 2^53.
 
 **A log** (src/simulation.stet, src/log_run.stet, src/drift.stet, src/main.stet)
-- Nothing sent during one sample counts in another. What a node counts as a peer's voice, even a
-  liar's, that peer queued for it in this sample. A stale packet changes nothing but the count.
+- Nothing sent during one sample counts in another, even if a liar sent it. A stale packet changes
+  nothing but the count of stale packets.
 - What's proved above of the nodes and of retransmission holds in each sample.
 - A sample's agreed range lies within its own honest readings, and is no wider than the tolerance.
-- A sample isn't run just when a third or more are faulty, or else its honest readings are wider
-  than the span. It then has no ticks. One that's run agrees in time, or stops on its deadline's
-  tick.
-- The log that was read is run with the tolerance, span, loss, repeats, delay and deadline that
-  were. The exit code is 0 if every sample agreed, and otherwise 1.
-- A spell that's found has three or more agreed samples, counts them rightly, and has its node off
-  in every one.
+- A sample is skipped, and takes no ticks, if a third or more of its nodes are faulty, or its honest
+  readings are wider than the span. Any other agrees in time, or stops on its deadline's tick.
+- The log is run with the tolerance, span, loss, repeats, delay and deadline that were read from the
+  command line. The exit code is 0 if every sample agreed, and otherwise 1.
+- Each spell that `--drift` finds, for a `Check` line, has three or more agreed samples, counts them
+  rightly, and has its node off in every one.
 
 **A step** (src/step.stet, src/cluster.stet, src/simulation.stet, src/main.stet)
-- The run has the step that was read from the command line. What's proved above of the agreed range
-  holds with it, in a single run and in a log.
+- The agreed range still lies within the honest readings, and is no wider than the tolerance, in a
+  single run and in a log.
+
+The rest is proved for a single run, with the step that was read from the command line:
 - The final values are within the honest readings, and within the tolerance of each other, even if
   the deadline came first. One that was already a multiple stays as it is, and so do all of them if
   there's no step.
-- Once every honest node has finished, each has its nearest multiple, or the lower of two, whenever
-  those are all within the honest readings and the tolerance.
-- Each then has a multiple if the honest readings hold any, and otherwise is as it was. None has
-  moved by as much as a step.
+- In a run that agrees, every honest node ends on a multiple if the honest range holds any.
+  Otherwise no value is rounded. None moves by as much as a step.
+- In a run that agrees, every honest node takes its nearest multiple, or the lower of two, provided
+  that leaves all of them within the honest readings and the tolerance.
 
 ## Where the proofs stop
 It isn't proved that a run ends. The proofs show that a link wastes no packet that it's given, and
@@ -210,14 +212,16 @@ These are only tested too:
 - the liars' tactics, that their lies reach the honest nodes, and that a crashed node falls silent
 - reading the options, the readings and the log from text, the defaults, and that a valid command is
   accepted
-- that a log's first sample runs as it would alone, that packets stay in flight from one sample to
-  the next, and that a sample's row has the agreed range, ticks and stale packets of its run
+- that a log's first sample runs as it would alone, and that packets stay in flight from one sample
+  to the next
+- that a sample's row has the verdict, agreed range, ticks and stale packets of its run, and that
+  `--step` rounds a log's samples as it does a single run
 - that every spell is found, whole and in order, by the `--drift` that was given, and that `--drift`
   changes nothing else
 - that `--step` changes no count of rounds, ticks or packets, and which end gives way if the nearest
   multiples are too far apart
-- that with `--step` a node never changes its final value, whatever the deadline, and that the copy
-  which runs on past a deadline ends
+- that with `--step` a node which finished before a missed deadline shows the multiple that it would
+  with no deadline, and that the copy of the run which finds that multiple ends
 - that a late sample costs no more than an early one, in logs of up to 300,000
 - the report's text: that the verdict's line gives the agreed range, the tables, the finishing
   times, the `Check` lines, how numbers are written, and printing it
