@@ -39,3 +39,43 @@ run with `-t 0.1`.
      sample: `Agreed on 2.5.`
    - One cut off inside its last cell is read as it stands. With three nodes, which trim nothing,
      the readings `12.1,12.2,1` give `Agreed on 6.6.`
+
+## 2027-01-06, of 1597d20 (a second review)
+**One small bug found,** and no unsafe value. This looked where the review above didn't:
+- 3,000 random runs, each with a log, against builds from before `--step` (bcfeec9) and, for single
+  runs, before `--log` (7c47ace). Output, errors and exit codes were the same.
+- In those runs, the table of rounds narrows by half and ends on the final values. A log's first row
+  is its single run. Cutting a log short, padding it with spaces, adding samples that aren't run, or
+  giving `--step 0.000001` changes no other row.
+- The counts of lost, repeated and stale packets, against what the settings should give.
+- README.md's two printed runs, repeated and reordered options, full or closed streams, and logs
+  with semicolons, NULs, line separators or text that looks like a verdict.
+- A day's log with 4, 7 and 13 nodes (0.4 to 8 s), and on a slow or very lossy network.
+
+### Bugs
+1. **In a short run, a `:crash` node often never crashes.**
+   - Input: `-t 1 --span 2 --seed 10 7.1 7.2 7.3 7.4:crash`.
+   - Right answer: node 4 stops during the run, and shows `faulty: crashed at tick N`. README.md
+     says that it "stops for good, early in the run".
+   - What it did: node 4 was still up when the run ended, at tick 13, with `faulty: crash` and
+     `Agreed on 7.25.` The value is safe, but an engineer who is trying a crash gets a run without
+     one, and a log's row doesn't show the difference.
+   - That happens with 107 of seeds 1 to 300, where the run has one round. It's rarer with more: 6
+     of 300 with `-t 0.1 --span 2 --loss 0 --max-delay 1000`, which has five (try `--seed 24`), and
+     none with `-t 0.1 --span 14`.
+
+### For the owner to decide
+These follow README.md or NOTES.md too, and add to the five above.
+
+6. **Two bad sensors of four give "Agreed" on a value that no sensor read.** Unless they're marked
+   as faulty, they count as honest, and a plant's own log has no marks. With `-t 0.1 --span 14`, the
+   sample `0,0,7.2,7.2` gives `Agreed on 3.6.` and exit code 0. Three of those, with `--drift 0.5`,
+   say to check all four nodes. README.md only warns of this for fewer than four nodes. Should it
+   say "Do not dose" when a third or more of the readings are off?
+7. **An outage names no sensor.** Four samples of `7.1,7.2,,`, with `--drift 0.5`, each say "Too
+   many faulty nodes", and there's no `Check` line for the two that are empty. With three nodes, one
+   dead sensor is enough for that. It's the same gap as 4, with another cause.
+8. **Nothing limits the number of nodes, so a log that's laid out sideways fills memory.** With
+   `-t 0.1 --span 14`, four rows of 1,440 readings took 9 GB in 3 s, even with `--deadline 1`. Four
+   rows of 288 took 7 GB, and had printed nothing after two minutes. Both were stopped by hand.
+   Should a cluster that large be refused?
