@@ -606,3 +606,58 @@ test "a log's cell with a fault but no reading is refused" with scenarios {
     expect run.exit_code == 2 and run.stdout == "" and run.stderr.starts_with("dose: line 3: ")
   })
 }
+
+test "one drifted sensor can't use the step to set the dose" with scenarios {
+  with_tool(() => {
+    stdout = """
+      4 nodes, with 0 faulty. The rules bear up to 1, and run 8 rounds.
+
+      round  lowest  highest  gap
+      start  7.01    9        1.99
+      1-8    7.01    7.01     0
+
+      node  reading  final  status
+      1     7.01     7.01   finished at tick 32
+      2     7.01     7.01   finished at tick 32
+      3     7.01     7.01   finished at tick 32
+      4     9        7.01   finished at tick 32
+
+      32 ticks, 384 packets: 0 lost, 0 repeated.
+      Agreed on 7.01.
+
+      """
+    expect run_command("--step 0.5 -t 0.1 --span 14 {perfect} 7.01 7.01 7.01 9")
+      == CommandResult { exit_code: 0, stdout }
+  })
+}
+
+test "a step may move a value by just the tolerance, if that's over half a step" with scenarios {
+  with_tool(() => {
+    log = """
+      time,A,B,C,D
+      a,7.06,7.06,7.06,9
+      b,7.099999,7.099999,7.099999,9
+      c,7.1,7.1,7.1,9
+      d,-7.1,-7.1,-7.1,-9
+      e,-7.09,-7.09,-7.09,-9
+      f,7,7.06,7.06,9
+
+      """
+    stdout = """
+      4 nodes. The rules bear up to 1, and run 8 rounds.
+
+      sample  faulty  ticks  stale  verdict
+      a       0       32     0      Agreed on 7.06.
+      b       0       32     0      Agreed on 7.099999.
+      c       0       32     0      Agreed on 7.2.
+      d       0       32     0      Agreed on -7.2.
+      e       0       32     0      Agreed on -7.09.
+      f       0       32     0      Agreed on 7.04.
+
+      Agreed on 6 of 6 samples.
+
+      """
+    expect run_on_log("-t 0.1 --span 14 {perfect} --step 0.16", log)
+      == CommandResult { exit_code: 0, stdout }
+  })
+}
