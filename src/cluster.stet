@@ -11,7 +11,7 @@ import ./node { Message, Node }
 import ./plan { Plan, Step, halved }
 import ./reading { Amount, Range, Reading }
 import ./round { count_confirmed, survives_trim }
-import ./step { is_multiple, nearest_in, nearest_multiple, safe_multiples }
+import ./step { is_multiple, is_small_move, nearest_in, nearest_multiple, safe_multiples }
 
 // The ways in which a cluster could start outside what the rules can promise anything for.
 pub type Refusal = too_many_faulty | wider_than_span
@@ -200,6 +200,7 @@ pub spec fn Cluster.nearest_are_safe(self, step: Step) -> Bool {
 pub spec fn Cluster.follows_step(self, final: Reading, passed: Reading) -> Bool {
   step = @plan.step else return passed == final
   (passed.units - final.units).abs() < step.units
+    and is_small_move(final, passed, step, @plan.tolerance)
     and (if is_multiple(final, step) { passed == final })
     and (if @spans_multiple(step) { is_multiple(passed, step) } else { passed == final })
     and (if @nearest_are_safe(step) { passed.units == nearest_multiple(final, step) })

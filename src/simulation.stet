@@ -9,7 +9,7 @@ import ./node { Message }
 import ./plan { Plan }
 import ./reading { Range, Reading }
 import ./station { Sensor, Station }
-import ./step { is_multiple }
+import ./step { is_multiple, is_small_move }
 
 // All that's left of one sample when the next starts. It has no nodes and no links, so they can't
 // remember or resend anything.
@@ -264,7 +264,7 @@ pub fn Simulation.pump_values(self) -> List<Reading?> {
       == (@stations[id].is_honest() and @cluster.nodes[id].final_value() is not none)
   }
 
-  // Even if the deadline came first, each is safe to dose by, and a multiple stays as it is.
+  // Even if the deadline came first, each is safe to dose by.
   claim every passed in result {
     if passed is some(value) { @is_among_honest_readings(value) }
   }
@@ -273,9 +273,11 @@ pub fn Simulation.pump_values(self) -> List<Reading?> {
     if first is some(a) and second is some(b) { a - b <= @cluster.plan.tolerance }
   }
 
+  // None is far from its node's final value, and a multiple stays as it is.
   claim every id, passed in result {
     if passed is some(value) and @cluster.nodes[id].final_value() is some(final) {
-      if @cluster.plan.step is not some(step) or is_multiple(final, step) { value == final }
+      is_small_move(final, value, @cluster.plan.step, @cluster.plan.tolerance)
+        and if @cluster.plan.step is not some(step) or is_multiple(final, step) { value == final }
     }
   }
 

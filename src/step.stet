@@ -8,6 +8,13 @@ pub spec fn is_multiple(value: Amount, step: Step) -> Bool {
   value.units.floor_mod(step.units) == 0
 }
 
+// Whether rounding moved a value by at most half a step or the tolerance, whichever is larger.
+pub spec fn is_small_move(from: Reading, to: Reading, step: Step?, tolerance: Tolerance) -> Bool {
+  size = step else return from == to
+  distance = (to.units - from.units).abs()
+  2 * distance <= size.units or distance <= tolerance.units
+}
+
 // In millionths. It's at most half a step below the value, and less than half a step above.
 pub spec fn nearest_multiple(value: Reading, step: Step) -> Int {
   claim result.floor_mod(step.units) == 0
