@@ -1,14 +1,7 @@
 # Notes
 
 ## Open questions about the spec
-- **What should `--step` do when the nearest multiple isn't safe?** It can be outside the honest
-  readings, or put two nodes further apart than the tolerance. Rules 1 and 2 are taken to come
-  first, so just then a node takes the multiple on its other side. If the honest range has no
-  multiple at all, the values stay as they are: 7.21 to 7.24 with a step of 0.1 still gives
-  `Agreed on 7.225.` and exit code 0. Should that say "Do not dose"?
-- **Who would choose the multiple in a real plant?** A node can't tell whether it's safe, since it
-  doesn't know who's honest or where its peers will end. In the ticket's first case, 7.2 is only in
-  range because the node that reads 7.03 is honest. So the simulator chooses, knowing both.
+None.
 
 ## Rules that must always hold
 While fewer than a third of the nodes are faulty:
@@ -32,6 +25,7 @@ With `--step`, rules 1 to 9 hold of the values that are shown, and:
 10. A run without it answers as if there were no such option.
 11. With the same seed, it changes no count of rounds, ticks or packets.
 12. A final value that's already a multiple of the step stays as it is.
+13. It never moves a final value by more than half a step or the tolerance, whichever is larger.
 
 ## Other rules
 - A sensor that has drifted, but follows the rules, is honest, and its reading widens the honest
@@ -70,6 +64,6 @@ With `--step`, rules 1 to 9 hold of the values that are shown, and:
   the honest readings. Of two equally near it takes the lower, below zero too.
 - If those multiples are further apart than the tolerance, the nodes at one end come in by a step.
   It's the end that was rounded further outward, or the high one if they're level.
-- A node that finished before a missed deadline shows the multiple that it would with no deadline,
+- A node that finished before a missed deadline shows the value that it would with no deadline,
   so that rule 5 holds. To find that, a copy of the run goes on to its end, unreported.
 - The step may be more than the tolerance, and needn't divide it.

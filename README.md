@@ -69,16 +69,19 @@ nearest to the value it would have ended on, or the lower of two equally near. W
 and `--drift` measures from them. The rounds, ticks and packets are the same as without it.
 
 The honest range and the tolerance come first. Where the nearest multiple would break either, a node
-takes the one on its other side. **If the honest readings hold no multiple, the values aren't
-rounded,** and the run still agrees. With `-t 0.1 --step 0.1`, and `--loss 0 --max-delay 1`:
+takes the one on its other side. But no value moves by more than half a step or the tolerance,
+whichever is larger. If any would, or the honest readings hold no multiple, no node of that run or
+sample is rounded. **It still says "Agreed" and counts for exit code 0, though the pump may not take
+the value.** With `-t 0.1 --loss 0 --max-delay 1`:
 
-| Readings | Without the step | With it | Why |
-|-|-|-|-|
-| `7.2 7.22 7.23 7.24` | 7.225 | 7.2 | it's the nearest |
-| `7.21 7.22 7.23 7.3` | 7.225 | 7.3 | 7.2 is below every honest reading |
-| `7.21 7.22 7.23 7.24` | 7.225 | 7.225 | 7.2 is below them all, and 7.3 above |
+| Readings | Step | Without it | With it | Why |
+|-|-|-|-|-|
+| `7.2 7.22 7.23 7.24` | 0.1 | 7.225 | 7.2 | it's the nearest |
+| `7.21 7.22 7.23 7.3` | 0.1 | 7.225 | 7.3 | 7.2 is below every honest reading |
+| `7.21 7.22 7.23 7.24` | 0.1 | 7.225 | 7.225 | 7.2 is below them all, and 7.3 above |
+| `7.01 7.01 7.01 9` | 0.5 | 7.01 | 7.01 | 7 is below them all, and 7.5 is too far |
 
-A node can't tell by itself whether a multiple is safe, so the simulator chooses, knowing who's
+A real node couldn't tell whether a multiple is safe, so the simulator chooses, knowing who's
 honest and where they all end (src/step.stet). If only some nodes have finished by the deadline, it
 runs a copy on to the end to find that out. That takes as long as a run with no deadline, and up to
 twice the memory.
@@ -193,10 +196,10 @@ can't forge a packet's sender, sample or numbering. The longer arguments are in 
 
 The rest is proved for a single run, with the step that was read from the command line:
 - The final values are within the honest readings, and within the tolerance of each other, even if
-  the deadline came first. One that was already a multiple stays as it is, and so do all of them if
-  there's no step.
-- In a run that agrees, every honest node ends on a multiple if the honest range holds any.
-  Otherwise no value is rounded. None moves by as much as a step.
+  the deadline came first. None has moved by more than half a step or the tolerance, whichever is
+  larger. One that was already a multiple stays as it is, and so do all of them if there's no step.
+- In a run that agrees, every honest node ends on a multiple if there's any way to do that within
+  those limits. Otherwise no value is rounded. None moves by as much as a step.
 - In a run that agrees, every honest node takes its nearest multiple, or the lower of two, provided
   that leaves all of them within the honest readings and the tolerance.
 
@@ -220,8 +223,8 @@ These are only tested too:
   changes nothing else
 - that `--step` changes no count of rounds, ticks or packets, and which end gives way if the nearest
   multiples are too far apart
-- that with `--step` a node which finished before a missed deadline shows the multiple that it would
-  with no deadline, and that the copy of the run which finds that multiple ends
+- that with `--step` a node which finished before a missed deadline shows the value that it would
+  with no deadline, and that the copy of the run which finds that value ends
 - that a late sample costs no more than an early one, in logs of up to 300,000
 - the report's text: that the verdict's line gives the agreed range, the tables, the finishing
   times, the `Check` lines, how numbers are written, and printing it

@@ -11,7 +11,9 @@ import ./node { Message, Node }
 import ./plan { Plan, Step, halved }
 import ./reading { Amount, Range, Reading }
 import ./round { count_confirmed, survives_trim }
-import ./step { is_multiple, is_small_move, nearest_in, nearest_multiple, safe_multiples }
+import ./step {
+  can_round, is_multiple, is_small_move, nearest_in, nearest_multiple, safe_multiples,
+}
 
 // The ways in which a cluster could start outside what the rules can promise anything for.
 pub type Refusal = too_many_faulty | wider_than_span
@@ -170,11 +172,11 @@ pub fn Cluster.final_values(self) -> List<Reading?> {
   List.filled_by(@nodes.size, id => if @faulty[id] { none } else { @nodes[id].final_value() })
 }
 
-// Whether a multiple of the step lies within the honest readings.
-pub spec fn Cluster.spans_multiple(self, step: Step) -> Bool {
-  any value: Reading {
-    is_multiple(value, step) and is_in_honest_range(@nodes, @faulty, value)
-  }
+// Whether there's any safe way to move the final values onto multiples of the step.
+pub spec fn Cluster.has_safe_multiples(self, step: Step) -> Bool {
+  @honest_range(0) is some(readings)
+    and @honest_range(@plan.rounds) is some(finals)
+    and can_round(finals, readings, step, @plan.tolerance)
 }
 
 // Whether the multiples nearest to the final values are within the honest readings, and within the
@@ -202,7 +204,7 @@ pub spec fn Cluster.follows_step(self, final: Reading, passed: Reading) -> Bool 
   (passed.units - final.units).abs() < step.units
     and is_small_move(final, passed, step, @plan.tolerance)
     and (if is_multiple(final, step) { passed == final })
-    and (if @spans_multiple(step) { is_multiple(passed, step) } else { passed == final })
+    and (if @has_safe_multiples(step) { is_multiple(passed, step) } else { passed == final })
     and (if @nearest_are_safe(step) { passed.units == nearest_multiple(final, step) })
 }
 

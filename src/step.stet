@@ -1,6 +1,6 @@
 // Moves the nodes' final values onto the steps that the pump is set in. Each takes the nearest
 // multiple, unless that would leave the honest readings or part two nodes by more than the
-// tolerance.
+// tolerance. If the multiple on the other side is too far for any node, none is rounded.
 import ./plan { Step, Tolerance }
 import ./reading { Amount, Range, Reading }
 
@@ -23,12 +23,25 @@ pub spec fn nearest_multiple(value: Reading, step: Step) -> Int {
   (value.units + (step.units - 1) / 2).floor_div(step.units) * step.units
 }
 
-// Returns the multiples that the nodes may choose among, or none if the honest readings have none.
+// Whether small moves can take the lowest and highest final values to multiples that are within the
+// honest readings, and within the tolerance of each other.
+pub spec fn can_round(finals: Range, readings: Range, step: Step, tolerance: Tolerance) -> Bool {
+  any low: Reading, high: Reading {
+    is_multiple(low, step)
+      and is_multiple(high, step)
+      and readings.has(low)
+      and readings.has(high)
+      and high - low <= tolerance
+      and is_small_move(finals.low, low, step, tolerance)
+      and is_small_move(finals.high, high, step, tolerance)
+  }
+}
+
+// Returns the multiples that the nodes may choose among, or none if they can't safely be rounded.
 // `finals` is the range of all the honest nodes' final values.
 pub fn safe_multiples(finals: Range, readings: Range, step: Step, tolerance: Tolerance) -> Range? {
   require readings.has(finals.low), readings.has(finals.high), finals.width() <= tolerance
-  claim (result is none)
-    == every value: Reading { not (readings.has(value) and is_multiple(value, step)) }
+  claim (result is not none) == can_round(finals, readings, step, tolerance)
   claim if result is some(safe) {
     is_multiple(safe.low, step)
       and is_multiple(safe.high, step)
@@ -37,10 +50,10 @@ pub fn safe_multiples(finals: Range, readings: Range, step: Step, tolerance: Tol
       and safe.width() <= tolerance
   }
 
-  // No node has to move by a whole step.
+  // No node has to move by a whole step, or by more than both half a step and the tolerance.
   claim if result is some(safe) {
-    safe.low.units - finals.low.units < step.units
-      and finals.high.units - safe.high.units < step.units
+    move = max(safe.low.units - finals.low.units, finals.high.units - safe.high.units)
+    move < step.units and (2 * move <= step.units or move <= tolerance.units)
   }
 
   // One that's already on a multiple doesn't have to move at all.
@@ -58,16 +71,19 @@ pub fn safe_multiples(finals: Range, readings: Range, step: Step, tolerance: Tol
   }
 
   honest = try multiples_in(readings, step)
-  (low, high) = (nearest_in(honest, finals.low, step), nearest_in(honest, finals.high, step))
-  if high - low <= tolerance { return Range { low, high } }
-
-  // They're only ever one step too far apart. The end that was rounded further outward gives way,
-  // so it's never one that was already a multiple.
-  if high - finals.high >= finals.low - low {
-    Range { low, high: high - step }
-  } else {
-    Range { low: low + step, high }
+  var low = nearest_in(honest, finals.low, step), high = nearest_in(honest, finals.high, step)
+  if high - low > tolerance {
+    // They're only ever one step too far apart. The end that was rounded further outward gives way,
+    // so it's never one that was already a multiple.
+    if high - finals.high >= finals.low - low { high -= step } else { low += step }
   }
+
+  // A value between the two moves by half a step at most, so only those outside can go too far.
+  longest_move = max(Amount.units(step.units / 2), tolerance)
+  if low - finals.low > longest_move or finals.high - high > longest_move { return none }
+  prove is_multiple(low, step) and is_small_move(finals.low, low, step, tolerance)
+  prove is_multiple(high, step) and is_small_move(finals.high, high, step, tolerance)
+  Range { low, high }
 }
 
 // Returns the lowest and highest multiples in a range, if it has any.

@@ -35,7 +35,14 @@ test "if the nearest multiples are too far apart, the one that was further off g
   expect ends((7.1, 7.45), (0, 14), 0.25, tolerance: 0.5) == (7, 7.5)
   expect ends((7.1, 7.45), (0, 14), 0.25, tolerance: 0.499999) == (7.25, 7.5)
   expect ends((7, 7.45), (0, 14), 0.25, tolerance: 0.45) == (7, 7.25)
-  expect ends((7.24, 7.26), (0, 14), 0.1, tolerance: 0.02) == (7.2, 7.2)
+  expect ends((7.24, 7.26), (0, 14), 0.1, tolerance: 0.06) == (7.2, 7.2)
+}
+
+test "no node is rounded if one would move by more than both half a step and the tolerance" {
+  expect ends((7.24, 7.26), (0, 14), 0.1, tolerance: each(0.02, 0.059999)) is none
+  expect ends((7.25, 7.25), (7.01, 9), 0.5, tolerance: 0.1) == (7.5, 7.5)
+  expect ends((7.249999, 7.3), (7.01, 9), 0.5, tolerance: 0.1) is none
+  expect ends((7.2, 7.250001), (0, 7.49), 0.5, tolerance: 0.1) is none
 }
 
 test "the step may be any amount, with readings as large as the limit" {
@@ -63,19 +70,30 @@ fn expect_rules_kept(low: Int, high: Int, readings: Range, step: Int, tolerance:
   finals = millionths(low, high)
   found = safe_multiples(finals, readings, Amount.units(step), Amount.units(tolerance))
   (least, most) = (readings.low.units, readings.high.units)
-  honest = List.filled_by(most - least + 1, offset => least + offset)
-  expect (found is not none) == honest.any(value => value % step == 0)
-  multiples = found else return
-
+  honest =
+    List.filled_by(most - least + 1, offset => least + offset).filter(value => value % step == 0)
   values = List.filled_by(high - low + 1, offset => low + offset)
+
+  // They're rounded just if each is near one of some multiples that are within the tolerance.
+  expect (found is not none) == honest.any(lowest => {
+    choices = honest.filter(multiple => lowest <= multiple <= lowest + tolerance)
+    values.all(value => choices.any(multiple => is_near(value, multiple, step, tolerance)))
+  })
+
+  multiples = found else return
   taken = values.map(value => nearest_in(multiples, Amount.units(value), Amount.units(step)).units)
   for at, value in values {
     expect taken[at] % step == 0 and (taken[at] - value).abs() < step
+    expect is_near(value, taken[at], step, tolerance)
   }
 
   expect is_safe(taken, readings, tolerance)
   nearest = values.map(value => nearest_by_search(value, step))
   if is_safe(nearest, readings, tolerance) { expect taken == nearest }
+}
+
+fn is_near(a: Int, b: Int, step: Int, tolerance: Int) -> Bool {
+  2 * (a - b).abs() <= max(step, 2 * tolerance)
 }
 
 fn is_safe(values: [Int], readings: Range, tolerance: Int) -> Bool {

@@ -27,22 +27,36 @@ awk '
 [ "$(grep Check out)" = "Check D: off from 1 to 14400, 14,400 samples." ]
 [ "$(tail -n 1 out)" = "Agreed on 14,400 of 14,400 samples." ]
 
-# Each sample's honest readings hold a multiple of 3, though it's often not the nearest one. The step
-# changes nothing in a row but its verdict.
+# Each sample's honest readings hold a multiple of 3, but it's only taken if it's within half a step
+# of every node. The step changes nothing in a row but its verdict.
 "$PROGRAM" -t 0.5 --step 3 --span 4 --repeat 50 --max-delay 12 --log days.csv > stepped
 awk '
   $5 != "Agreed" { next }
-  NR == FNR { counts[$1] = $2 " " $3 " " $4; next }
   {
-    value = $7 + 0
-    if (NF != 7 || value % 3 != 0 || value < 100 * $1 || value > 100 * $1 + 4 ||
-        counts[$1] != $2 " " $3 " " $4) {
+    low = $7 + 0
+    high = $8 == "to" ? $9 + 0 : low
+  }
+  NR == FNR {
+    counts[$1] = $2 " " $3 " " $4
+    lows[$1] = low
+    highs[$1] = high
+    for (value = 100 * $1; value <= 100 * $1 + 4; value++) {
+      if (value % 3 == 0 && value - low <= 1.5 && high - value <= 1.5) {
+        lows[$1] = highs[$1] = value
+        rounded++
+        break
+      }
+    }
+    next
+  }
+  {
+    if (low != lows[$1] || high != highs[$1] || counts[$1] != $2 " " $3 " " $4) {
       print "wrong: " $0
       wrong++
     }
     seen++
   }
-  END { exit !(seen == 14400 && wrong == 0) }
+  END { exit !(seen == 14400 && wrong == 0 && 0 < rounded && rounded < seen) }
 ' out stepped
 
 # These each take a few seconds. If a sample cost more for each one before it, they'd time out.
