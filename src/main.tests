@@ -199,6 +199,11 @@ fn run_on_log(options: Str, log: Str) -> CommandResult {
   run_command("{options} --log log.csv")
 }
 
+fn check_lines(options: Str, log: Str) -> List<Text> {
+  run = run_on_log("-t 0.1 --span 14 {options}", log)
+  run.stdout.lines().filter(line => line.starts_with("Check")).map(line => copy line)
+}
+
 test "a log is read from standard input, and each sample gets a row" with scenarios {
   with_tool(() => {
     input = "Sampled at, inlet , mid,outlet,spare\r\n\r\n6 Jan 08:00, 7.1 ,7.2,7.3,  \r\n"
@@ -659,5 +664,37 @@ test "a step may move a value by just the tolerance, if that's over half a step"
       """
     expect run_on_log("-t 0.1 --span 14 {perfect} --step 0.16", log)
       == CommandResult { exit_code: 0, stdout }
+  })
+}
+
+test "a step doesn't put the blame on the good sensors" with scenarios {
+  with_tool(() => {
+    log = """
+      time,A,B,C,D
+      a,7.21,7.21,7.21,7.3
+      b,7.26,7.26,7.26,7.3
+      c,7.26,7.26,7.26,7.3
+      d,7.21,7.22,7.23,7.3
+
+      """
+    stdout = """
+      4 nodes. The rules bear up to 1, and run 8 rounds.
+
+      sample  faulty  ticks  stale  verdict
+      a       0       32     0      Agreed on 7.3.
+      b       0       32     0      Agreed on 7.3.
+      c       0       32     0      Agreed on 7.3.
+      d       0       32     0      Agreed on 7.3.
+
+      Check D: off from a to d, 4 samples.
+      Agreed on 4 of 4 samples.
+
+      """
+    expect run_on_log("-t 0.1 --span 14 {perfect} --step 0.1 --drift 0.03", log)
+      == CommandResult { exit_code: 0, stdout }
+
+    steady = "time,A,B,C,D\n" + "now,7.21,7.21,7.21,7.3\n".repeat(3)
+    expect check_lines("--drift 0.06 --step 0.1", steady)
+      == ["Check D: off from now to now, 3 samples."]
   })
 }
