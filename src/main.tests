@@ -1,5 +1,6 @@
 // These tests run the real main on a simulated machine.
 import server/scenarios { CommandResult, run_command, write_file }
+import ./fault { Fault }
 import ./station { Sensor }
 
 fn with_tool(scene: fn()) { scenarios.run(main, autostart: false, scene) }
@@ -201,6 +202,7 @@ fn run_on_log(options: Str, log: Str) -> CommandResult {
 
 fn check_lines(options: Str, log: Str) -> List<Text> {
   run = run_on_log("-t 0.1 --span 14 {options}", log)
+  expect run.stderr == ""
   run.stdout.lines().filter(line => line.starts_with("Check")).map(line => copy line)
 }
 
@@ -696,5 +698,25 @@ test "a step doesn't put the blame on the good sensors" with scenarios {
     steady = "time,A,B,C,D\n" + "now,7.21,7.21,7.21,7.3\n".repeat(3)
     expect check_lines("--drift 0.06 --step 0.1", steady)
       == ["Check D: off from now to now, 3 samples."]
+  })
+}
+
+type Hundredths = Int where 1 <= it <= 40
+
+test "no step changes the Check lines" (
+  samples: [([Hundredths; 4], Fault?); 5],
+  step: Hundredths,
+  drift: Hundredths,
+  seed: u64,
+) with scenarios {
+  var log = "time,A,B,C,D\n"
+  for at, (readings, fault) in samples {
+    cells = readings.map(reading => "7.{reading.zero_pad(2)}").join(",")
+    log.add(if fault is some(lie) { "{at},{cells}:{lie.word}\n" } else { "{at},{cells}\n" })
+  }
+
+  with_tool(() => {
+    options = "--seed {seed} --drift 0.{(drift / 4).zero_pad(2)}"
+    expect check_lines("{options} --step 0.{step.zero_pad(2)}", log) == check_lines(options, log)
   })
 }
