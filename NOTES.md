@@ -26,6 +26,7 @@ With `--step`, rules 1 to 9 hold of the values that are shown, and:
 11. With the same seed, it changes no count of rounds, ticks or packets.
 12. A final value that's already a multiple of the step stays as it is.
 13. It never moves a final value by more than half a step or the tolerance, whichever is larger.
+14. It never changes the `Check` lines.
 
 ## Other rules
 - A sensor that has drifted, but follows the rules, is honest, and its reading widens the honest

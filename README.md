@@ -66,7 +66,8 @@ With `--max-delay 1000`, 100 nodes need 7 GB or more, and 31 nodes at `--loss 99
 With `--step`, in a single run or a log, each honest node takes the multiple of the step that's
 nearest to the value it would have ended on, or the lower of two equally near. With a step of 0.1,
 7.25 becomes 7.2, and -7.25 becomes -7.3. The `final` column and the verdict show the new values,
-and `--drift` measures from them. The rounds, ticks and packets are the same as without it.
+but `--drift` measures from the agreed range before rounding. The rounds, ticks, packets and `Check`
+lines are the same as without it.
 
 The honest range and the tolerance come first. Where the nearest multiple would break either, a node
 takes the one on its other side. But no value moves by more than half a step or the tolerance,
@@ -192,7 +193,8 @@ can't forge a packet's sender, sample or numbering. The longer arguments are in 
 
 **A step** (src/step.stet, src/cluster.stet, src/simulation.stet, src/main.stet)
 - The agreed range still lies within the honest readings, and is no wider than the tolerance, in a
-  single run and in a log.
+  single run and in a log. Neither of its ends has moved by more than half a step or the tolerance,
+  whichever is larger.
 
 The rest is proved for a single run, with the step that was read from the command line:
 - The final values are within the honest readings, and within the tolerance of each other, even if
@@ -221,8 +223,8 @@ These are only tested too:
   `--step` rounds a log's samples as it does a single run
 - that every spell is found, whole and in order, by the `--drift` that was given, and that `--drift`
   changes nothing else
-- that `--step` changes no count of rounds, ticks or packets, and which end gives way if the nearest
-  multiples are too far apart
+- that `--step` changes no `Check` line and no count of rounds, ticks or packets, and which end
+  gives way if the nearest multiples are too far apart
 - that with `--step` a node which finished before a missed deadline shows the value that it would
   with no deadline, and that the copy of the run which finds that value ends
 - that a late sample costs no more than an early one, in logs of up to 300,000

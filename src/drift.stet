@@ -5,7 +5,7 @@ import ./reading { Amount, Range }
 import ./sample_log { SampleLog }
 import ./station { Sensor }
 
-// How far outside the agreed range a reading may be.
+// How far outside the agreed range, before rounding, a reading may be.
 pub type Drift = Amount where it >= 0
 
 const shortest_spell = 3
@@ -33,8 +33,8 @@ spec fn Spell.is_borne_out(self, log: SampleLog, outcomes: [Outcome], drift: Dri
     and outcomes[@last].is_agreed()
     and @count == outcomes[@first..@last + 1].count(outcome => outcome.is_agreed())
     and every at in @first..@last + 1 {
-      if outcomes[at].verdict is :agreed(range) {
-        is_off(log.samples[at].cells[@node], range, drift)
+      if outcomes[at].verdict is :agreed(_, unrounded) {
+        is_off(log.samples[at].cells[@node], unrounded, drift)
       }
     }
 }
@@ -60,8 +60,8 @@ pub fn find_spells(log: SampleLog, outcomes: [Outcome], drift: Drift) -> List<Sp
           and every passed in open.last + 1..at { not outcomes[passed].is_agreed() }
       }
 
-      :agreed(range) = outcomes[at].verdict else continue
-      is_now_off = is_off(sample.cells[node], range, drift)
+      :agreed(_, unrounded) = outcomes[at].verdict else continue
+      is_now_off = is_off(sample.cells[node], unrounded, drift)
       if is_now_off and was_off {
         edit spell = spells[spells.size - 1]
         spell.last = at

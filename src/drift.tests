@@ -31,7 +31,7 @@ fn spells_in(verdicts: Str, nodes: [Str]) -> List<Spell> {
     verdict: match mark {
       '?' => :missed_deadline
       '!' => :refused(:wider_than_span)
-      else => :agreed(Range { low: 7, high: 7 })
+      else => :agreed(Range { low: 7, high: 7 }, Range { low: 7, high: 7 })
     },
   })
 

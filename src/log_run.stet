@@ -6,13 +6,16 @@ import ./reading { Range }
 import ./sample_log { SampleLog }
 import ./simulation { Plant, Simulation, has_few_faulty, is_within_span, starting_cluster }
 import ./station { Sensor }
+import ./step { is_small_move }
 
-pub type Verdict = agreed(Range) | missed_deadline | refused(Refusal)
+// `dose` is the range of the values that the pumps are given, and `unrounded` is what it would be
+// with no step.
+pub type Verdict = agreed(dose: Range, unrounded: Range) | missed_deadline | refused(Refusal)
 
 // What came of one sample.
 pub data Outcome { verdict: Verdict, ticks: Int = 0, stale: Int = 0 }
 
-pub fn Outcome.is_agreed(self) -> Bool { @verdict is :agreed(_) }
+pub fn Outcome.is_agreed(self) -> Bool { @verdict is :agreed(_, _) }
 
 // Whether an outcome keeps the rules of a single run on these sensors.
 spec fn Outcome.keeps_rules(self, sensors: [Sensor], plan: Plan, deadline: Size?) -> Bool {
@@ -22,9 +25,11 @@ spec fn Outcome.keeps_rules(self, sensors: [Sensor], plan: Plan, deadline: Size?
   }
 
   match @verdict {
-    :agreed(range) => range.high - range.low <= plan.tolerance
-      and (any sensor in sensors { sensor.fault is none and sensor.reading <= range.low })
-      and (any sensor in sensors { sensor.fault is none and sensor.reading >= range.high })
+    :agreed(dose, unrounded) => dose.high - dose.low <= plan.tolerance
+      and (any sensor in sensors { sensor.fault is none and sensor.reading <= dose.low })
+      and (any sensor in sensors { sensor.fault is none and sensor.reading >= dose.high })
+      and is_small_move(unrounded.low, dose.low, plan.step, plan.tolerance)
+      and is_small_move(unrounded.high, dose.high, plan.step, plan.tolerance)
       and (deadline is not some(last) or @ticks <= last)
     :missed_deadline => deadline is some(last) and @ticks == last
     :refused(_) => false
@@ -70,10 +75,15 @@ pub fn run_log(
 
 pub fn verdict_of(simulation: Simulation) -> Verdict {
   claim if simulation.all_honest_finished() {
-    result is :agreed(range) and simulation.agreement() == range
+    result is :agreed(dose, unrounded)
+      and simulation.agreement() == dose
+      and simulation.cluster.honest_range(simulation.cluster.plan.rounds) == unrounded
   } else {
     result is :missed_deadline
   }
 
-  if simulation.agreement() is some(range) { :agreed(range) } else { :missed_deadline }
+  dose = simulation.agreement() else return :missed_deadline
+  cluster = simulation.cluster
+  unrounded = cluster.honest_range(cluster.plan.rounds) else panic("the honest nodes have finished")
+  :agreed(dose, unrounded)
 }

@@ -15,7 +15,10 @@ fn run_lines(
   run_log(log, Plan(4, 14, 0.5), conditions, seed, deadline)
 }
 
-fn agreed_on(value: Reading) -> Verdict { :agreed(Range { low: value, high: value }) }
+fn agreed_on(value: Reading) -> Verdict {
+  range = Range { low: value, high: value }
+  :agreed(range, range)
+}
 
 test "each sample has its own honest nodes and readings" {
   expect run_lines(["1,2,3,", "900:stuck,-2,-1,-4", "900,901,5:dead,903"], Conditions {}) == [
@@ -59,7 +62,7 @@ test "the first sample runs as it would alone" (fault: Fault, seed: u64) {
   alone.run(deadline: 100_000)
   range = alone.agreement() else panic("the nodes agree in time")
   expect run_lines([line, "7,7,7,7"], rough, seed)[0]
-    == Outcome { verdict: :agreed(range), ticks: alone.now, stale: 0 }
+    == Outcome { verdict: :agreed(range, range), ticks: alone.now, stale: 0 }
 }
 
 test "the packets that a sample leaves in flight are counted in the next, and not again" {
@@ -100,7 +103,7 @@ test "every sample keeps the rules of a single run, though the last one's packet
   conditions = Conditions { loss: network.0, repeat: network.1, max_delay: network.2 }
   outcomes = run_lines(lines.map(line => line[..]), conditions, seed, cut_at else 100_000)
   for at, outcome in outcomes {
-    if outcome.verdict is :agreed(range) {
+    if outcome.verdict is :agreed(range, _) {
       expect honest[at][0] <= range.low and honest[at].any(value => value >= range.high)
       expect range.high - range.low <= 0.5 and outcome.ticks <= (cut_at else 100_000)
     } else {

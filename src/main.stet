@@ -139,7 +139,7 @@ fn main() -> u8 {
 
   claim before log_report(log, plan, outcomes, _) { run_log(log, plan, _, _, _) returned outcomes }
   claim every log_report(_, _, outcomes, _) returned _ {
-    result == if (every outcome in outcomes { outcome.verdict is :agreed(_) }) { 0 } else { 1 }
+    result == if (every outcome in outcomes { outcome.verdict is :agreed(_, _) }) { 0 } else { 1 }
   }
 
   claim report called or log_report called or result == 2

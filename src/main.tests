@@ -532,7 +532,7 @@ test "a node that finished before a missed deadline shows its multiple" with sce
   })
 }
 
-test "a log's verdicts are on the step, and drift is measured from them" with scenarios {
+test "a log's verdicts are on the step, but drift isn't measured from them" with scenarios {
   with_tool(() => {
     log = """
       time,A,B,C,D
@@ -557,7 +557,6 @@ test "a log's verdicts are on the step, and drift is measured from them" with sc
       08:25   1       32     0      Agreed on 7.3.
       08:30   0       32     0      Agreed on 7.3.
 
-      Check D: off from 08:00 to 08:15, 3 samples.
       Agreed on 6 of 7 samples.
 
       """

@@ -92,12 +92,12 @@ fn verdict(simulation: Simulation) -> Text {
 }
 
 fn sentence(verdict: Verdict, plan: Plan) -> Text {
-  claim result.starts_with("Agreed") == (verdict is :agreed(_))
-  claim verdict is :agreed(_) or result.ends_with("Do not dose.")
+  claim result.starts_with("Agreed") == (verdict is :agreed(_, _))
+  claim verdict is :agreed(_, _) or result.ends_with("Do not dose.")
 
   match verdict {
-    :agreed(range) if range.low == range.high => "Agreed on {shown(range.low)}."
-    :agreed(range) => "Agreed on {shown(range.low)} to {shown(range.high)}, "
+    :agreed(dose, _) if dose.low == dose.high => "Agreed on {shown(dose.low)}."
+    :agreed(dose, _) => "Agreed on {shown(dose.low)} to {shown(dose.high)}, "
       + "within the tolerance of {shown(plan.tolerance)}."
     :missed_deadline => "No agreement by the deadline. Do not dose."
     :refused(:too_many_faulty) => "Too many faulty nodes. Do not dose."

@@ -106,7 +106,8 @@ test "at every tick, the table has just the rounds that all the honest nodes hav
 
 test "a log's sentences have commas in their counts, and its table has none" {
   log = SampleLog.parse("time,A\n" + "now,8\n".repeat(1440))
-  outcome = Outcome { verdict: :agreed(Range { low: 7, high: 7 }), ticks: 123456, stale: 1000 }
+  seven = Range { low: 7, high: 7 }
+  outcome = Outcome { verdict: :agreed(seven, seven), ticks: 123456, stale: 1000 }
   text = log_report(log, Plan(1, 1, 1), List.filled(1440, outcome), drift: 0.5)
   expect text.lines()[..4] == [
     "1 node. The rules bear up to 0, and run 1 round.",

@@ -328,6 +328,14 @@ pub fn Simulation.agreement(self) -> Range? {
       and @is_among_honest_readings(range.high)
   }
 
+  // The step hasn't moved either end far.
+  spec plan = @cluster.plan
+  claim if result is some(range) {
+    @cluster.honest_range(plan.rounds) is some(unrounded)
+      and is_small_move(unrounded.low, range.low, plan.step, plan.tolerance)
+      and is_small_move(unrounded.high, range.high, plan.step, plan.tolerance)
+  }
+
   prove if @honest_links_are_drained() { @cluster.is_caught_up() } by {
     drained_links_catch_up(self)
   }
@@ -345,6 +353,14 @@ pub fn Simulation.agreement(self) -> Range? {
 
   prove every id, final in finals {
     if final is some(value) { @stations[id].is_honest() and @is_honest_final(value) }
+  }
+
+  prove every id, node in @cluster.nodes {
+    @cluster.faulty[id]
+      or (node.value_after(plan.rounds) is some(unrounded)
+        and finals[id] is some(value)
+        and low <= value <= high
+        and is_small_move(unrounded, value, plan.step, plan.tolerance))
   }
 
   Range { low, high }
