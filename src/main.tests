@@ -719,3 +719,18 @@ test "no step changes the Check lines" (
     expect check_lines("{options} --step 0.{step.zero_pad(2)}", log) == check_lines(options, log)
   })
 }
+
+test "a log that has lost its line of names is refused" with scenarios {
+  with_tool(() => {
+    expect run_on_log("-t 0.1 --span 14 {perfect}", "08:00,7.1,7.2,7.3,90\n08:05,7.1,7.2,7.3,7.4\n")
+      == refused("line 1: this has readings where the nodes' names should be")
+  })
+}
+
+test "two logs that were joined together are refused" with scenarios {
+  with_tool(() => {
+    log = "time,1,2,3,4\na,1,2,3,4\n\ntime, 1,2,3,4\nb,7,7,7,7\n"
+    expect run_on_log("-t 0.1 --span 14 {perfect}", log)
+      == refused("line 4: this repeats the line of names")
+  })
+}
