@@ -1,3 +1,6 @@
+import ./fault { Fault }
+import ./reading { Reading, shown }
+
 test "blank lines, Windows line endings and spaces around cells are ignored" {
   log = SampleLog.parse(
     "\u{feff}\r\n Sampled at, in let ,\tb\r\n\r\n6 Jan 08:00 , 7.1 ,  \r\n  \r\nx,-2:stuck,3"
@@ -58,4 +61,44 @@ test "a line that isn't UTF-8 is named, unless an earlier one is bad" {
 
 test "a line's number has no commas" {
   expect refusal("t,A{"\n".repeat(1234)},7") == "line 1235: the sample's label is empty"
+}
+
+fn written(reading: Reading, fault: Fault?) -> Text {
+  if fault is some(lie) { "{shown(reading)}:{lie.word}" } else { shown(reading) }
+}
+
+type Width = Int where 1 <= it <= 4
+
+test "no sample passes for the names, unless it's all whole numbers" (
+  cells: [(Reading, Fault?)?; 4],
+  width: Width,
+) {
+  words =
+    cells[..width].map(cell => cell.map(((reading, fault)) => written(reading, fault)) else "")
+  line = "08:00,{words.join(",")}"
+  if line.has('.') {
+    expect refusal("\n{line}\n08:05{",7".repeat(width)}\n").starts_with("line 2: ")
+  }
+}
+
+// How one program or another saves a line.
+data Style { has_byte_order_mark: Bool, is_padded: Bool, is_windows: Bool }
+
+fn Style.first_line(self, cells: [Text]) -> Text {
+  (if @has_byte_order_mark { "\u{feff}" } else { "" })
+    + cells.map(cell => if @is_padded { " {cell} " } else { cell }).join(",")
+    + if @is_windows { "\r\n" } else { "\n" }
+}
+
+test "a log is refused where a second is joined to it, however each was saved" (
+  styles: [Style; 2],
+  first_name: i8,
+  fault: Fault?,
+  width: Width,
+) {
+  var cells: List<Text> = ["time"]
+  for node in 0..width { cells.push(written(Reading(Int(first_name) + node), fault)) }
+  logs = styles.map(style => style.first_line(cells) + "08:00{",7.1".repeat(width)}\n")
+  expect logs.all(log => refusal(log) == "accepted")
+  expect refusal(logs.join("")).starts_with("line 3: ")
 }
