@@ -58,6 +58,8 @@ With `--step`, rules 1 to 9 hold of the values that are shown, and:
   empty.
 - A log is in UTF-8. Names that differ only in case are different, and labels may repeat. A line of
   only commas isn't blank. A control character in a name or a label is shown as U+FFFD.
+- A line is compared with the first as text, so `1.0` isn't the same as `1`. Spaces around a cell,
+  and a byte-order mark at the start of either line, make no difference.
 - A node with a reading, even `7:dead`, is off or not by that reading. One that's exactly `--drift`
   outside the agreed range isn't off.
 - A spell's count, and its first and last labels, are of agreed samples alone.

@@ -125,6 +125,11 @@ It exits with 0 if every sample agreed, and otherwise with 1. A bad log is refus
 and its first bad line is named. Each sample costs about what a single run does: a day's 1,440
 samples from four nodes, with the options above, take a quarter of a second.
 
+A first line is bad if its names are all valid readings, with or without faults, and any has a
+decimal point. So is a later line whose cells, label included, are all the same as the first line's.
+**Some damage can't be seen:** a first sample of whole numbers can pass for the names, and a last
+cell that's cut short is read as it stands.
+
 ## The rules that a node follows
 With n nodes, f is the most that are fewer than a third, and a quorum is n - f. In each round:
 

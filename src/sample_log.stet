@@ -24,15 +24,19 @@ pub fn Sample.sensors(self) -> List<Sensor> {
 }
 
 pub fn SampleLog.parse(contents: [u8]) -> SampleLog {
-  var names = List<Text>(), samples = List<Sample>()
+  var title = "", names = List<Text>(), samples = List<Sample>()
   for index, bytes in contents.split('\n').list() {
     {
       line = bytes.utf8() else fail Mistake { message: "the text isn't UTF-8" }
       if line.is_blank() { continue }
+      (first, cells) = split_cells(line)
       if names.is_empty() {
-        names = parse_names(line)
+        title = as_title(first)
+        names = parse_names(cells)
+      } else if as_title(first) == title and cells.map(cell => copy cell) == names {
+        fail Mistake { message: "this repeats the line of names" }
       } else {
-        samples.push(parse_sample(line, names.size))
+        samples.push(parse_sample(first, cells, names.size))
       }
     } catch mistake {
       fail Mistake { message: "line {index + 1}: {mistake.message}" }
@@ -50,9 +54,16 @@ fn split_cells(line: Str) -> (Str, List<Str>) {
   (unicode.trim(first), cells.split(',').map(cell => unicode.trim(cell)))
 }
 
-fn parse_names(line: Str) -> List<Text> {
-  (_, cells) = split_cells(line)
+// Of two logs that were joined together, only one may have begun with a byte-order mark.
+fn as_title(cell: Str) -> Str { unicode.trim(cell.trim_prefix("\u{feff}")) }
+
+fn parse_names(cells: [Str]) -> List<Text> {
   if cells.is_empty() { fail Mistake { message: "the log has no nodes" } }
+
+  // Nodes may be named by whole numbers.
+  if cells.all(cell => is_sensor(cell)) and cells.any(cell => cell.has('.')) {
+    fail Mistake { message: "this has readings where the nodes' names should be" }
+  }
 
   var names = List<Text>()
   for name in cells {
@@ -64,8 +75,12 @@ fn parse_names(line: Str) -> List<Text> {
   names
 }
 
-fn parse_sample(line: Str, node_count: Size) -> Sample {
-  (label, words) = split_cells(line)
+fn is_sensor(word: Str) -> Bool {
+  _ = parse_sensor(word) catch _ { return false }
+  true
+}
+
+fn parse_sample(label: Str, words: [Str], node_count: Size) -> Sample {
   if words.size != node_count {
     fail Mistake {
       message: "a sample needs {(node_count + 1).with_commas()} cells, "

@@ -43,6 +43,18 @@ test refusal {
   "t,A,B\n1,7,7\n\n2,7\n3,x," => "line 4: a sample needs 3 cells, and this has 2"
 }
 
+test "names are only taken for readings if they all are, and one has a decimal point" {
+  expect refusal("t,{each("1,2", "-1,2:dead", "1.1,B", "1.1,1.2:sly", "1.1,1.2.3")}\nnow,7,7")
+    == "accepted"
+  expect refusal("t,{each("7.0,8", "7,-8.5:stuck", "7.1,7.1")}\nnow,7,7")
+    == "line 1: this has readings where the nodes' names should be"
+}
+
+test "a line only repeats the names if every cell is written the same" {
+  expect refusal("t,1,2\n{each("now,1,2", "T,1,2", "t,2,1", "t,1,2.0")}") == "accepted"
+  expect refusal("t,A,B\nt,A,B\nnow,7,7") == "line 2: this repeats the line of names"
+}
+
 test "a bad reading or fault is refused as on the command line, with its line" {
   word = each("x", "7.0000001", "7 1", "7:sly", "7:", "7 :stuck", ":stuck", ":dead")
   _ = parse_sensor(word) catch mistake {
