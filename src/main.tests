@@ -734,3 +734,50 @@ test "two logs that were joined together are refused" with scenarios {
       == refused("line 4: this repeats the line of names")
   })
 }
+
+test "the sensors that stop the dosing are named" with scenarios {
+  with_tool(() => {
+    expect check_lines("--drift 0.5", "time,A,B,C,D\n" + "now,7,7,7,90\n".repeat(3))
+      == ["Check D: off from now to now, 3 samples."]
+    expect check_lines("--drift 0.5", "time,A,B,C,D\n" + "now,7.1,7.2,,\n".repeat(3))
+      == ["Check C: off from now to now, 3 samples.", "Check D: off from now to now, 3 samples."]
+  })
+}
+
+test "a sample that isn't run can start, lengthen or end a spell" with scenarios {
+  with_tool(() => {
+    log = """
+      time,1,2,3,4
+      a,7,7,7,90
+      b,6.5,7,7.2,90
+      c,6.4,7,7,90
+      d,6.4,7,7,9
+      e,7,7,90,7
+      f,7.1,7.2,,
+      g,,,,
+      h,7.1,7.2,,
+
+      """
+    stdout = """
+      4 nodes. The rules bear up to 1, and run 8 rounds.
+
+      sample  faulty  ticks  stale  verdict
+      a       0       0      0      Readings wider than the span. Do not dose.
+      b       0       0      0      Readings wider than the span. Do not dose.
+      c       0       0      0      Readings wider than the span. Do not dose.
+      d       0       32     0      Agreed on 7.
+      e       0       0      0      Readings wider than the span. Do not dose.
+      f       2       0      0      Too many faulty nodes. Do not dose.
+      g       4       0      0      Too many faulty nodes. Do not dose.
+      h       2       0      0      Too many faulty nodes. Do not dose.
+
+      Check 3: off from e to h, 4 samples.
+      Check 4: off from a to d, 4 samples.
+      Check 4: off from f to h, 3 samples.
+      Agreed on 1 of 8 samples.
+
+      """
+    expect run_on_log("-t 0.1 --span 14 {perfect} --drift 0.5", log)
+      == CommandResult { exit_code: 1, stdout }
+  })
+}
