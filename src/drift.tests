@@ -1,5 +1,8 @@
 import ./fault { Fault }
+import ./log_run { Verdict }
 import ./reading { max_reading }
+
+const agreed_on_seven: Verdict = :agreed(Range { low: 7, high: 7 }, Range { low: 7, high: 7 })
 
 test "a reading is off only if it's more than the drift outside the range, whatever its fault" {
   fault = each([none] + Fault.all.map(fault => some(fault)))
@@ -31,7 +34,7 @@ fn spells_in(verdicts: Str, nodes: [Str]) -> List<Spell> {
     verdict: match mark {
       '?' => :missed_deadline
       '!' => :refused(:wider_than_span)
-      else => :agreed(Range { low: 7, high: 7 }, Range { low: 7, high: 7 })
+      else => agreed_on_seven
     },
   })
 
@@ -47,6 +50,21 @@ test "a spell doesn't run on from one node to the next" {
   expect spells_in("....", ["..xx", "xx.."]) == []
 }
 
+// Tries every stretch of three or more of the samples that count. `off` has an item for each.
+fn stretches(node: NodeId, counted: [Size], off: [Bool]) -> List<Spell> {
+  var found = List<Spell>()
+  for from in 0..off.size {
+    for to in from + 2..off.size {
+      is_whole = off.get(from - 1) != true and off.get(to + 1) != true
+      if is_whole and not off[from..to + 1].has(false) {
+        found.push(Spell { node, first: counted[from], last: counted[to], count: to - from + 1 })
+      }
+    }
+  }
+
+  found
+}
+
 type Mark = Int where 0 <= it <= 3
 
 test "the spells are just the stretches that the rule describes" (samples: [[Mark; 3]; 14]) {
@@ -54,20 +72,52 @@ test "the spells are just the stretches that the rule describes" (samples: [[Mar
   nodes =
     [0, 1].map(node => samples.map(marks => if marks[node] == 3 { "." } else { "x" }).join(""))
 
-  // Try every stretch of three or more agreed samples.
-  agreed = List.filled_by(samples.size, at => at).filter(at => verdicts[at] == '.')
+  agreed = List<Size>.filled_by(samples.size, at => at).filter(at => verdicts[at] == '.')
   var expected = List<Spell>()
   for node in 0..2 {
-    off = agreed.map(at => nodes[node][at] == 'x')
-    for from in 0..off.size {
-      for to in from + 2..off.size {
-        is_whole = off.get(from - 1) != true and off.get(to + 1) != true
-        if is_whole and not off[from..to + 1].has(false) {
-          expected.push(Spell { node, first: agreed[from], last: agreed[to], count: to - from + 1 })
-        }
-      }
-    }
+    expected += stretches(node, agreed, agreed.map(at => nodes[node][at] == 'x'))
   }
 
   expect spells_in(verdicts, [nodes[0], nodes[1]]) == expected
+}
+
+type Level = Int where 4 <= it <= 10
+
+// Whether most of the readings are more than 1 above this one, or most are more than 1 below.
+fn is_outvoted(level: Level, cells: [Level?]) -> Bool {
+  readings = cells.filter_map(cell => cell)
+  [1, -1].any(side => 2 * readings.count(other => side * (other - level) > 1) > readings.size)
+}
+
+test "every sensor that stays off is named, whatever came of its samples" (
+  samples: [(Mark, [Level?; 5]); 10],
+) {
+  var text = "time,A,B,C,D,E"
+  for (_, cells) in samples {
+    text.add("\nnow," + cells.map(cell => cell.map(level => "{level}") else "").join(","))
+  }
+
+  verdicts: [Verdict; 4] = [
+    :refused(:too_many_faulty),
+    :refused(:wider_than_span),
+    agreed_on_seven,
+    :missed_deadline,
+  ]
+  outcomes = samples.map(((mark, _)) => Outcome { verdict: verdicts[mark] })
+  counted = List<Size>
+    .filled_by(samples.size, at => at)
+    .filter(at => outcomes[at].verdict is not :missed_deadline)
+
+  var expected = List<Spell>()
+  for node in 0..5 {
+    off = counted.map(at => {
+      (_, cells) = samples[at]
+      level = cells[node] else return true
+      if outcomes[at].is_agreed() { (level - 7).abs() > 1 } else { is_outvoted(level, cells) }
+    })
+
+    expected += stretches(node, counted, off)
+  }
+
+  expect find_spells(SampleLog.parse(text), outcomes, 1) == expected
 }
