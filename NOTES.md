@@ -62,7 +62,7 @@ With `--step`, rules 1 to 9 hold of the values that are shown, and:
   and a byte-order mark at the start of either line, make no difference.
 - A node with a reading, even `7:dead`, is off or not by that reading. One that's exactly `--drift`
   outside the agreed range isn't off.
-- A spell's count, and its first and last labels, are of agreed samples alone.
+- A spell's count, and its first and last labels, leave out samples that missed the deadline.
 - With `--step`, a node takes the multiple that's nearest to its last round's value, of those within
   the honest readings. Of two equally near it takes the lower, below zero too.
 - If those multiples are further apart than the tolerance, the nodes at one end come in by a step.

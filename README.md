@@ -109,7 +109,7 @@ An empty reading is a dead node. Blank lines and spaces around cells are ignored
     08:15   0       0      0      Readings wider than the span. Do not dose.
     08:20   0       100    2      Agreed on 7.35.
 
-    Check D: off from 08:00 to 08:20, 3 samples.
+    Check D: off from 08:00 to 08:20, 5 samples.
     Agreed on 3 of 5 samples.
 
 The samples run in order over one network, and the nodes start afresh for each. Packets in flight
@@ -117,9 +117,11 @@ stay in flight. Each copy that arrives during a later sample is counted there as
 Deadlines and crashes count from a sample's start. A sample with a third or more faulty, or with
 honest readings wider than the span, isn't run, and the log goes on.
 
-With `--drift`, a node is off in an agreed sample if its reading is empty, or more than that amount
-outside the agreed range. Three or more agreed samples running in which it's off get a `Check` line.
-Samples without agreement are passed over.
+With `--drift`, a node is off in a sample if its cell is empty, or its reading is more than that
+amount outside the agreed range. A sample that isn't run uses the middle one of its readings in
+place of that range, or the range between the middle two. Faulty readings count toward the middle,
+and empty cells don't. Three or more samples running in which a node is off get a `Check` line.
+Samples that miss the deadline are passed over.
 
 It exits with 0 if every sample agreed, and otherwise with 1. A bad log is refused whole, with 2,
 and its first bad line is named. Each sample costs about what a single run does: a day's 1,440
@@ -193,8 +195,8 @@ can't forge a packet's sender, sample or numbering. The longer arguments are in 
   readings are wider than the span. Any other agrees in time, or stops on its deadline's tick.
 - The log is run with the tolerance, span, loss, repeats, delay and deadline that were read from the
   command line. The exit code is 0 if every sample agreed, and otherwise 1.
-- Each spell that `--drift` finds, for a `Check` line, has three or more agreed samples, counts them
-  rightly, and has its node off in every one.
+- Each spell that `--drift` finds, for a `Check` line, has three or more samples, counts them
+  rightly, and has its node off in every one. That leaves out any that missed the deadline.
 
 **A step** (src/step.stet, src/cluster.stet, src/simulation.stet, src/main.stet)
 - The agreed range still lies within the honest readings, and is no wider than the tolerance, in a

@@ -1,8 +1,9 @@
-// Finds the sensors to inspect: those that keep reading outside what the cluster agreed on.
+// Finds the sensors to inspect: those that keep reading outside what the cluster agreed on, or far
+// from the middle of a sample that it couldn't run.
 import ./ballot { NodeId }
-import ./log_run { Outcome }
-import ./reading { Amount, Range }
-import ./sample_log { SampleLog }
+import ./log_run { Outcome, Verdict }
+import ./reading { Amount, Range, Reading, trim }
+import ./sample_log { Sample, SampleLog }
 import ./station { Sensor }
 
 // How far outside the agreed range, before rounding, a reading may be.
@@ -10,7 +11,8 @@ pub type Drift = Amount where it >= 0
 
 const shortest_spell = 3
 
-// A node was off in `count` agreed samples running. `first` and `last` are positions in the log.
+// A node was off in `count` samples running, leaving out any that missed the deadline. `first` and
+// `last` are positions in the log.
 pub data Spell { node: NodeId, first: Size, last: Size, count: Int }
 
 fn is_off(cell: Sensor?, agreed: Range, drift: Drift) -> Bool {
@@ -23,19 +25,63 @@ fn is_off(cell: Sensor?, agreed: Range, drift: Drift) -> Bool {
   agreed.low - sensor.reading > drift or sensor.reading - agreed.high > drift
 }
 
-// Whether the spell starts and ends with an agreed sample, counts the agreed ones, and has its node
-// off in each of them.
+// Whether most of the readings are more than the drift below this one, or most are that far above.
+spec fn stands_apart(reading: Reading, readings: [Reading], drift: Drift) -> Bool {
+  2 * readings.count(other => reading - other > drift) > readings.size
+    or 2 * readings.count(other => other - reading > drift) > readings.size
+}
+
+spec fn is_off_in(sample: Sample, cell: Sensor?, verdict: Verdict, drift: Drift) -> Bool {
+  if verdict is :agreed(_, unrounded) { return is_off(cell, unrounded, drift) }
+  cell is not some(sensor) or stands_apart(sensor.reading, sample.readings(), drift)
+}
+
+// Says of each node whether it's off in this sample.
+fn nodes_off(sample: Sample, verdict: Verdict, drift: Drift) -> List<Bool> {
+  claim result.size == sample.cells.size
+  claim every node, cell in sample.cells { result[node] == is_off_in(sample, cell, verdict, drift) }
+
+  if verdict is :agreed(_, unrounded) {
+    return sample.cells.map(cell => is_off(cell, unrounded, drift))
+  }
+
+  readings = sample.readings()
+  if readings.is_empty() { return List.filled(sample.cells.size, true) }
+  middle = trim(readings, (readings.size - 1) / 2)
+  prove every value: Reading {
+    stands_apart(value, readings, drift)
+      == (value - middle.high > drift or middle.low - value > drift)
+  } by {
+    spec below = readings.count(other => value - other > drift)
+    spec above = readings.count(other => other - value > drift)
+    prove if value - middle.high > drift {
+      below >= readings.count(other => other <= middle.high)
+    } else {
+      below <= readings.count(other => other < middle.high)
+    }
+
+    prove if middle.low - value > drift {
+      above >= readings.count(other => other >= middle.low)
+    } else {
+      above <= readings.count(other => other > middle.low)
+    }
+  }
+
+  sample.cells.map(cell => is_off(cell, middle, drift))
+}
+
+// Whether the spell has its node off in each of its samples, and counts them. One that missed the
+// deadline is left out, and can't start or end it.
 spec fn Spell.is_borne_out(self, log: SampleLog, outcomes: [Outcome], drift: Drift) -> Bool {
   @node < log.names.size
     and @first <= @last < outcomes.size
     and outcomes.size == log.samples.size
-    and outcomes[@first].is_agreed()
-    and outcomes[@last].is_agreed()
-    and @count == outcomes[@first..@last + 1].count(outcome => outcome.is_agreed())
+    and not outcomes[@first].missed_deadline()
+    and not outcomes[@last].missed_deadline()
+    and @count == outcomes[@first..@last + 1].count(outcome => not outcome.missed_deadline())
     and every at in @first..@last + 1 {
-      if outcomes[at].verdict is :agreed(_, unrounded) {
-        is_off(log.samples[at].cells[@node], unrounded, drift)
-      }
+      outcomes[at].missed_deadline()
+        or is_off_in(log.samples[at], log.samples[at].cells[@node], outcomes[at].verdict, drift)
     }
 }
 
@@ -48,20 +94,21 @@ pub fn find_spells(log: SampleLog, outcomes: [Outcome], drift: Drift) -> List<Sp
     spell.count >= 3 and spell.is_borne_out(log, outcomes, drift)
   }
 
+  off = List.filled_by(outcomes.size, at => nodes_off(log.samples[at], outcomes[at].verdict, drift))
   var spells = List<Spell>()
   for node in 0..log.names.size {
     var was_off = false
-    for at, sample in log.samples {
+    for at, outcome in outcomes {
       invariant every spell in spells { spell.is_borne_out(log, outcomes, drift) }
       invariant if was_off {
         spells.last() is some(open)
           and open.node == node
           and open.last < at
-          and every passed in open.last + 1..at { not outcomes[passed].is_agreed() }
+          and every passed in open.last + 1..at { outcomes[passed].missed_deadline() }
       }
 
-      :agreed(_, unrounded) = outcomes[at].verdict else continue
-      is_now_off = is_off(sample.cells[node], unrounded, drift)
+      if outcome.missed_deadline() { continue }
+      is_now_off = off[at][node]
       if is_now_off and was_off {
         edit spell = spells[spells.size - 1]
         spell.last = at

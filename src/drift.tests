@@ -41,9 +41,15 @@ fn spells_in(verdicts: Str, nodes: [Str]) -> List<Spell> {
   find_spells(SampleLog.parse(text), outcomes, 1)
 }
 
-test "samples without agreement neither count in a spell nor end it" {
-  expect spells_in("?.!.?.!", ["xx.xxxx"]) == [Spell { node: 0, first: 1, last: 5, count: 3 }]
-  expect spells_in(".?!.", ["xxxx"]) == []
+test "samples that miss the deadline neither count in a spell nor end it" {
+  expect spells_in("?.?.?.?", ["xx.xxxx"]) == [Spell { node: 0, first: 1, last: 5, count: 3 }]
+  expect spells_in(".??.", ["xxxx"]) == []
+}
+
+test "a sample that isn't run is measured from its middle reading, or its middle two" {
+  expect spells_in("!!!", ["xxx", "xxx", "..."]) == [Spell { node: 2, first: 0, last: 2, count: 3 }]
+  expect spells_in("!!!", ["xxx", "xxx", "...", "..."]) == []
+  expect spells_in("..!..", ["xxxxx"]) == []
 }
 
 test "a spell doesn't run on from one node to the next" {

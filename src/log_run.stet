@@ -17,6 +17,8 @@ pub data Outcome { verdict: Verdict, ticks: Int = 0, stale: Int = 0 }
 
 pub fn Outcome.is_agreed(self) -> Bool { @verdict is :agreed(_, _) }
 
+pub fn Outcome.missed_deadline(self) -> Bool { @verdict is :missed_deadline }
+
 // Whether an outcome keeps the rules of a single run on these sensors.
 spec fn Outcome.keeps_rules(self, sensors: [Sensor], plan: Plan, deadline: Size?) -> Bool {
   if not (has_few_faulty(sensors) and is_within_span(sensors, plan)) {

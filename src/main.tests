@@ -280,7 +280,7 @@ test "a log is refused with readings, or if its run would never end" with scenar
   })
 }
 
-test "a spell passes over the samples that aren't run" with scenarios {
+test "a spell counts the samples that aren't run" with scenarios {
   with_tool(() => {
     log = """
       time,A,B,C,D
@@ -301,7 +301,7 @@ test "a spell passes over the samples that aren't run" with scenarios {
       08:15   0       0      0      Readings wider than the span. Do not dose.
       08:20   0       32     0      Agreed on 7.35.
 
-      Check D: off from 08:00 to 08:20, 3 samples.
+      Check D: off from 08:00 to 08:20, 5 samples.
       Agreed on 3 of 5 samples.
 
       """

@@ -4,6 +4,7 @@
 //     08:00,7.1,,7.3,9:stuck
 import unicode
 import ./input { Mistake, parse_sensor }
+import ./reading { Reading }
 import ./station { Sensor }
 
 // There's a cell for each node, which is none if it was left empty.
@@ -22,6 +23,9 @@ pub fn Sample.sensors(self) -> List<Sensor> {
 
   @cells.map(cell => cell else Sensor { reading: 0, fault: :dead })
 }
+
+// The readings that were given, faulty ones included.
+pub fn Sample.readings(self) -> List<Reading> { @cells.filter_map(cell => cell?.reading) }
 
 pub fn SampleLog.parse(contents: [u8]) -> SampleLog {
   var title = "", names = List<Text>(), samples = List<Sample>()
