@@ -781,3 +781,25 @@ test "a sample that isn't run can start, lengthen or end a spell" with scenarios
       == CommandResult { exit_code: 1, stdout }
   })
 }
+
+fn log_of_sevens(nodes: Size) -> Text {
+  "time{List.filled_by(nodes, id => ",N{id + 1}").join("")}\na{",7".repeat(nodes)}\n"
+}
+
+test "101 nodes are refused, in a single run or a log" with scenarios {
+  with_tool(() => {
+    options = "-t 0.1 --span 14 {perfect} --deadline 1"
+    expect run_command(options + " 7".repeat(101))
+      == refused("there may be at most 100 nodes, and this has 101")
+    expect run_on_log(options, log_of_sevens(101))
+      == refused("line 1: there may be at most 100 nodes, and this has 101")
+  })
+}
+
+test "100 nodes are allowed, in a single run or a log" with scenarios {
+  with_tool(() => {
+    options = "-t 1 --span 2 --deadline 0"
+    expect run_command(options + " 7".repeat(100)).stdout.starts_with("100 nodes, with 0 faulty.")
+    expect run_on_log(options, log_of_sevens(100)).stdout.starts_with("100 nodes.")
+  })
+}
