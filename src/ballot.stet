@@ -4,7 +4,9 @@ import ./reading { Range, Reading }
 // A node's position in the cluster, counting from 0.
 pub type NodeId = Size
 
-pub type ClusterSize = Size where it >= 1
+// Every node checks every peer with every other, so memory grows with the cube of their number.
+pub const max_nodes = 100
+pub type ClusterSize = Size where 1 <= it <= max_nodes
 
 // The most nodes that are still fewer than a third.
 pub fn max_faulty(size: ClusterSize) -> Size {
