@@ -58,6 +58,7 @@ With `--step`, rules 1 to 9 hold of the values that are shown, and:
   empty.
 - A log is in UTF-8. Names that differ only in case are different, and labels may repeat. A line of
   only commas isn't blank. A control character in a name or a label is shown as U+FFFD.
+- A first line with more than 100 names is refused for that, whatever is wrong with the names.
 - A line is compared with the first as text, so `1.0` isn't the same as `1`. Spaces around a cell,
   and a byte-order mark at the start of either line, make no difference.
 - A node with a reading, even `7:dead`, is off or not by that reading. One that's exactly `--drift`

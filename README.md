@@ -55,12 +55,16 @@ The first table shows the honest nodes' values after each round that all of them
 It exits with 0 if the honest nodes agreed, with 1 if the deadline came first, and with 2 if the
 command line is refused.
 
-**Fewer than four nodes trim nothing.** A cluster may be of any size, but a sensor that has drifted
-still counts as honest. So `7 7 900` agrees on 453.5, unless a `--span` refuses it.
+**Fewer than four nodes trim nothing.** A sensor that has drifted still counts as honest, so
+`7 7 900` agrees on 453.5, unless a `--span` refuses it.
+
+**Unmarked sensors stay honest, however many are wrong.** So `0 0 7.2 7.2` can agree on 3.6, unless
+a `--span` below 7.2 refuses it.
 
 Every node checks every peer with every other, so the cost grows steeply. On the default network, 31
 nodes take about half a second, and 100 take about half a minute and 1.5 GB. Long delays cost more.
 With `--max-delay 1000`, 100 nodes need 7 GB or more, and 31 nodes at `--loss 99` take two minutes.
+More than 100 nodes are refused at once, in a single run or a log, with exit code 2.
 
 ## Ending on a value that the pump can take
 With `--step`, in a single run or a log, each honest node takes the multiple of the step that's
@@ -148,7 +152,7 @@ the span down to the tolerance (src/plan.stet). Messages are sent again until th
 and src/simulation.stet runs them all on one sample. src/log_run.stet does that for each in a log.
 
 ## What's proved
-These hold for any number of nodes with fewer than a third faulty, whatever the faulty ones say, and
+These hold for 1 to 100 nodes, with fewer than a third faulty, whatever the faulty ones say, and
 however messages are lost, reordered or repeated. A simulated liar chooses only its messages: it
 can't forge a packet's sender, sample or numbering. The longer arguments are in src/proofs/.
 
@@ -159,8 +163,8 @@ can't forge a packet's sender, sample or numbering. The longer arguments are in 
 - A message counts only as its sender's voice, in its own round and on its own topic. A repeat, or a
   second message on that topic, changes nothing.
 - Without `--step`, a node never changes its final value.
-- A cluster is refused just when a third or more of its nodes are faulty, or its honest readings
-  differ by more than the span.
+- No cluster has more than 100 nodes. One within that limit is refused just when a third or more of
+  its nodes are faulty, or its honest readings differ by more than the span.
 
 **Retransmission** (src/link.stet, src/station.stet, src/simulation.stet)
 - A link hands over what was queued at its other end, once and in order, with no gaps. A message is
@@ -184,7 +188,7 @@ can't forge a packet's sender, sample or numbering. The longer arguments are in 
   out no honest node.
 - The program's own code never indexes out of range, overflows a reading or breaks a precondition.
   That leaves out its libraries, running out of memory, and a count of ticks, packets, messages,
-  rounds, nodes or samples that passes 2^53.
+  rounds or samples that passes 2^53.
 
 **A log** (src/simulation.stet, src/log_run.stet, src/drift.stet, src/main.stet)
 - Nothing sent during one sample counts in another, even if a liar sent it. A stale packet changes

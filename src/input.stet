@@ -1,9 +1,20 @@
-// Reads a sensor as an engineer writes it.
+// Reads sensors as an engineer writes them.
+import ./ballot { max_nodes }
 import ./fault { Fault }
 import ./reading { Amount, Reading, max_reading, shown }
 import ./station { Sensor }
 
 pub data Mistake { message: Text }
+
+pub fn check_node_count(count: Size) {
+  claim succeeds == (count <= 100)
+
+  if count > max_nodes {
+    fail Mistake {
+      message: "there may be at most {max_nodes} nodes, and this has {count.with_commas()}",
+    }
+  }
+}
 
 // Reads a word such as "7.2" or "9.5:stuck".
 pub fn parse_sensor(word: Str) -> Sensor {

@@ -11,7 +11,7 @@ import system
 import ./ballot { ClusterSize, max_faulty }
 import ./cluster { Refusal }
 import ./drift { Drift }
-import ./input { Mistake, parse_sensor }
+import ./input { Mistake, check_node_count, parse_sensor }
 import ./log_run { run_log }
 import ./network { Conditions, Delay, Percent }
 import ./plan { Plan, Span, Step, Tolerance, widest_span }
@@ -94,6 +94,7 @@ fn set_up(options: Options) -> Simulation {
   require options.log is none
   claim if succeeds { is_as_asked(result, options) and result.now == 0 }
 
+  check_node_count(options.sensors.size)
   sensors = options.sensors.map(word => parse_sensor(word))
   plan = options.plan(sensors.size)
   Simulation(plan, sensors, options.conditions(), options.seed) catch refusal {

@@ -3,7 +3,8 @@
 //     time,A,B,C,D
 //     08:00,7.1,,7.3,9:stuck
 import unicode
-import ./input { Mistake, parse_sensor }
+import ./ballot { max_nodes }
+import ./input { Mistake, check_node_count, parse_sensor }
 import ./reading { Reading }
 import ./station { Sensor }
 
@@ -11,7 +12,7 @@ import ./station { Sensor }
 pub data Sample { label: Text, cells: List<Sensor?> }
 
 pub type SampleLog { pub readonly names: List<Text>, pub readonly samples: List<Sample> }
-  claim @names.size > 0 and @samples.size > 0
+  claim 0 < @names.size <= max_nodes and @samples.size > 0
   claim every sample in @samples { sample.cells.size == @names.size }
 
 // An empty cell is a dead node. That never says anything, so no node hears the reading it's given.
@@ -63,6 +64,7 @@ fn as_title(cell: Str) -> Str { unicode.trim(cell.trim_prefix("\u{feff}")) }
 
 fn parse_names(cells: [Str]) -> List<Text> {
   if cells.is_empty() { fail Mistake { message: "the log has no nodes" } }
+  check_node_count(cells.size)
 
   // Nodes may be named by whole numbers.
   if cells.all(cell => is_sensor(cell)) and cells.any(cell => cell.has('.')) {

@@ -1,10 +1,10 @@
 // One node's place in the simulation: its sensor, its fault if it has one, and its ends of the
 // links to its peers. Its state under the rules is in the cluster.
 import random
-import ./ballot { ClusterSize, NodeId }
+import ./ballot { ClusterSize, NodeId, max_nodes }
 import ./cluster { Cluster }
 import ./fault { Fault }
-import ./link { Link, Positive }
+import ./link { Link }
 import ./network { Delay, Envelope, Network }
 import ./node { Message }
 import ./reading { Reading }
@@ -18,7 +18,7 @@ pub type Station {
   pub readonly finished_at: Int? = none,
   pub readonly links: List<Link>,  // There's one for each node, but a station doesn't use its own.
 }
-  claim @id < @links.size
+  claim @id < @links.size <= max_nodes
 
   // Only a faulty node ever stops.
   claim if @sensor.fault is none { @crashes_at is none }
@@ -99,8 +99,7 @@ pub fn Station.new(
   claim result.is_unused()
 
   // A packet has room for two rounds of a node's messages, and an answer has time to come back.
-  window = Positive.of(4 * (size + 1)) else panic("that many nodes wouldn't fit in memory")
-  link = Link(window, resend_after: 2 * max_delay + 1)
+  link = Link(window: 4 * (size + 1), resend_after: 2 * max_delay + 1)
 
   crashes_at = crash_time(sensor.fault, max_delay, edit rng)
   Station { id, sensor, crashes_at, links: List.filled(size, link) }

@@ -72,3 +72,13 @@ code=0
 timeout 120 "$PROGRAM" -t 1 --span 2 --max-delay 1000 --deadline 1 --log year.csv > out || code=$?
 [ "$code" = 1 ]
 [ "$(tail -n 1 out)" = "Agreed on 0 of 300,000 samples." ]
+
+# A log that's laid out sideways is refused at once, for its size, however long its rows are.
+for readings in 288 1000000; do
+  for node in A B C D; do echo "$node,$(seq -s, -f '%.0f.5' "$readings")"; done > sideways.csv
+  code=0
+  timeout 20 "$PROGRAM" -t 0.1 --span 14 --log sideways.csv > out 2> err || code=$?
+  [ "$code" = 2 ]
+  [ ! -s out ]
+  grep -q 'line 1: there may be at most 100 nodes' err
+done
