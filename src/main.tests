@@ -803,3 +803,16 @@ test "100 nodes are allowed, in a single run or a log" with scenarios {
     expect run_on_log(options, log_of_sevens(100)).stdout.starts_with("100 nodes.")
   })
 }
+
+test "a crash node crashes before a run of one round agrees" with scenarios {
+  with_tool(() => {
+    for seed in 1..=300 {
+      run = run_command("-t 1 --span 2 --seed {seed} 7.1 7.2 7.3 7.4:crash")
+      expect run.exit_code == 0 and run.stdout.contains("faulty: crashed at tick ")
+
+      // The run's ticks come straight after the last node's status.
+      words = run.stdout.split_text("faulty: crashed at tick ")[1].words().list()
+      expect (words[0].to_int(), words[1].to_int()) is (some(crash), some(end)) and 0 < crash < end
+    }
+  })
+}
