@@ -96,6 +96,12 @@ pub spec fn Simulation.all_honest_finished(self) -> Bool {
   }
 }
 
+pub spec fn Simulation.all_crashed_by(self, tick: Int) -> Bool {
+  every station in @stations {
+    if station.sensor.fault == :crash { station.crashes_at is some(crash) and crash <= tick }
+  }
+}
+
 // Whether all that the honest nodes have queued for each other has been acknowledged.
 pub spec fn Simulation.honest_links_are_drained(self) -> Bool {
   every from, station in @stations, to, link in station.links {
@@ -313,6 +319,9 @@ pub fn Simulation.agreement(self) -> Range? {
 
   // There's always agreement, unless a link between honest nodes still has a message to resend.
   claim if @honest_links_are_drained() { result is not none }
+
+  // Every node that was meant to crash did so at an earlier tick.
+  claim if result is not none { @all_crashed_by(@now - 1) }
 
   // It's just wide enough for their final values.
   claim if result is some(range) {
