@@ -28,10 +28,17 @@ With `--step`, rules 1 to 9 hold of the values that are shown, and:
 13. It never moves a final value by more than half a step or the tolerance, whichever is larger.
 14. It never changes the `Check` lines.
 
+With `:crash` nodes:
+
+15. When a run or a sample agrees, every one of them has crashed, at an earlier tick.
+
 ## Other rules
 - A sensor that has drifted, but follows the rules, is honest, and its reading widens the honest
   range. Mark it `stuck` to count it as faulty.
 - A crashed node counts as faulty, and returns only at a new sample.
+- A `:crash` node sends its first packets, and stops at a tick that the seed draws, from 1 to four
+  times `--max-delay`. It stops sooner if an honest node gives its last round's estimate first. In a
+  run that misses its deadline, it may still be up.
 - A node knows which wire a packet came in on, and in which sample it was sent. A liar can forge
   neither.
 - A reading has at most six decimal places, and is within a trillion of zero. One with more places

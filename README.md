@@ -33,7 +33,7 @@ The first table shows the honest nodes' values after each round that all of them
 | After a reading | The node |
 |-|-|
 | `:dead` | never says anything |
-| `:crash` | follows the rules, and then stops for good, early in the run |
+| `:crash` | follows the rules, and then stops for good, before the run agrees |
 | `:stuck` | gives that reading as its value in every round |
 | `:two-faced` | tells nodes 1, 3, 5 and so on the lowest possible value, and the rest the highest |
 | `:parrot` | says that reading on every topic, repeats itself, and replays it in old rounds |

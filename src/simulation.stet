@@ -254,6 +254,7 @@ pub fn Simulation.run(edit self, deadline: Int?) {
   while not @cluster.is_finished() {
     invariant @continues(old self)
 
+    for edit station in @stations { station.crash_if_closing(@cluster, @now) }
     if deadline is some(last) and @now >= last { return }
     @send_packets()
     @now += 1

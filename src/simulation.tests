@@ -267,6 +267,34 @@ test "honest nodes agree, with any faults and on any network" (
   expect_agreement(sensors, simulation.cluster.final_values())
 }
 
+test "every crash node gets to speak, and then stops before the run agrees" (
+  other: Fault?,
+  has_one_round: Bool,
+  loss: Loss,
+  max_delay: ShortDelay,
+  seed: u64,
+) {
+  var sensors = honest([1, 5, 9]) + [Sensor { reading: 13, fault: :crash }]
+  if other is not none {
+    sensors += honest([2, 3]) + [Sensor { reading: 4, fault: other }]
+  }
+
+  plan = Plan(sensors.size, 14, if has_one_round { 7 } else { 4 })
+  var simulation = Simulation(plan, sensors, Conditions { loss, max_delay }, seed)
+  var tapped = copy simulation, last_heard: List<Int?> = List.filled(sensors.size, none)
+  simulation.run(deadline: 100_000)
+  for tick in 1..=simulation.now {
+    for envelope in tapped.tap_tick() { last_heard[envelope.from] = tick }
+  }
+
+  expect simulation.agreement() is not none
+  for station in simulation.stations.filter(station => station.sensor.fault == :crash) {
+    crash = station.crashes_at else panic("this node crashes")
+    expect 0 < crash < simulation.now and tapped.stations[station.id].crashes_at == crash
+    expect if last_heard[station.id] is some(tick) { tick < crash + max_delay } else { loss > 0 }
+  }
+}
+
 fn Simulation.followed_by(take self, sensors: [Sensor]) -> Simulation {
   cluster = starting_cluster(@cluster.plan, sensors)
   Simulation.start(cluster, sensors, @end())

@@ -120,6 +120,11 @@ pub fn Station.is_up(self, now: Int) -> Bool {
   @crashes_at is not some(tick) or now < tick
 }
 
+// A short run could end before the tick that was drawn, so this brings the crash forward.
+pub fn Station.crash_if_closing(edit self, cluster: Cluster, now: Int) {
+  if @sensor.fault == :crash and @is_up(now) and cluster.is_closing() { @crashes_at = now }
+}
+
 pub fn Station.note_if_finished(edit self, cluster: Cluster, now: Int) {
   require @id < cluster.nodes.size
 
