@@ -184,6 +184,8 @@ can't forge a packet's sender, sample or numbering. The longer arguments are in 
   Otherwise they're "Do not dose" and 1.
 - The agreed range runs from the lowest honest final value to the highest. It lies within the honest
   readings, and is no wider than the tolerance.
+- When a run agrees, every `:crash` node has crashed, at a tick before the run's last. That holds of
+  each sample in a log too.
 - A round's range, for the first table, runs from the lowest honest value to the highest, and leaves
   out no honest node.
 - The program's own code never indexes out of range, overflows a reading or breaks a precondition.
@@ -225,9 +227,10 @@ a small cluster with up to 99 packets in 100 lost.
 These are only tested too:
 - that the network loses, repeats and delays packets as much as it's set to, and that the seed
   decides the run
-- the liars' tactics, that their lies reach the honest nodes, and that a crashed node falls silent
-- reading the options, the readings and the log from text, the defaults, and that a valid command is
-  accepted
+- the liars' tactics, that their lies reach the honest nodes, that a `:crash` node gets to speak
+  first, and that a crashed node falls silent
+- reading the options, the readings and the log from text, refusing a damaged log, the defaults, and
+  that a valid command is accepted
 - that a log's first sample runs as it would alone, and that packets stay in flight from one sample
   to the next
 - that a sample's row has the verdict, agreed range, ticks and stale packets of its run, and that
@@ -239,5 +242,5 @@ These are only tested too:
 - that with `--step` a node which finished before a missed deadline shows the value that it would
   with no deadline, and that the copy of the run which finds that value ends
 - that a late sample costs no more than an early one, in logs of up to 300,000
-- the report's text: that the verdict's line gives the agreed range, the tables, the finishing
-  times, the `Check` lines, how numbers are written, and printing it
+- the report's text: that the verdict's line gives the agreed range, the tables, the finishing and
+  crash times, the `Check` lines, how numbers are written, and printing it

@@ -1,9 +1,9 @@
 // Runs a cluster on one sample of the water, over the simulated network, a tick at a time.
-part proofs/draining
+part proofs/crashing, proofs/draining
 
 import random
 import ./ballot { NodeId }
-import ./cluster { Cluster, Refusal }
+import ./cluster { Cluster, Refusal, finishing_takes_a_peer }
 import ./network { Conditions, Envelope, Network }
 import ./node { Message }
 import ./plan { Plan }
@@ -55,6 +55,9 @@ pub type Simulation {
 
   // Nothing else counts as a peer's voice, not even a liar's.
   claim every station in @stations { station.hears_only_its_links(@cluster) }
+
+  // What would let a node finish never arrives until the tick after the last crash.
+  claim @all_crashed_by(@now - 1) or @no_last_estimate_has_arrived()
 
 spec fn are_in_step(stations: [Station]) -> Bool {
   every from in 0..stations.size, to in 0..stations.size {
@@ -254,7 +257,7 @@ pub fn Simulation.run(edit self, deadline: Int?) {
   while not @cluster.is_finished() {
     invariant @continues(old self)
 
-    for edit station in @stations { station.crash_if_closing(@cluster, @now) }
+    @crash_if_closing()
     if deadline is some(last) and @now >= last { return }
     @send_packets()
     @now += 1
@@ -351,6 +354,7 @@ pub fn Simulation.agreement(self) -> Range? {
   }
 
   if not @cluster.is_finished() { return none }
+  proof crashes_come_first(self)
   finals = @cluster.pump_values()
   values = finals.filter_map(final => final)
   prove any id, is_faulty in @cluster.faulty { not is_faulty and finals[id] is not none }
@@ -382,6 +386,13 @@ fn Simulation.note_who_finished(edit self) {
   for edit station in @stations { station.note_if_finished(@cluster, @now) }
 }
 
+fn Simulation.crash_if_closing(edit self) {
+  claim @continues(old self) and @now == old @now
+  claim if @cluster.is_closing() { @all_crashed_by(@now) }
+
+  for edit station in @stations { station.crash_if_closing(@cluster, @now) }
+}
+
 fn Simulation.send_packets(edit self) {
   claim @continues(old self) and @now == old @now
 
@@ -391,12 +402,21 @@ fn Simulation.send_packets(edit self) {
 }
 
 fn Simulation.receive_packets(edit self) {
+  proved require if @cluster.is_closing() { @all_crashed_by(@now - 1) }
   claim @continues(old self) and @now == old @now
 
   arriving = @network.tick()
+  prove every envelope in arriving {
+    if @brings_last_estimate(envelope) { @cluster.is_closing() }
+  } by {
+    estimate_was_given(self, envelope)
+  }
+
   for envelope in arriving {
     invariant @continues(old self) and @now == old @now
     invariant every other in arriving { is_stale_or_genuine(other, @sample, @stations) }
+    invariant @all_crashed_by(@now - 1)
+      or every other in arriving { not @brings_last_estimate(other) }
 
     @receive(envelope)
   }
@@ -404,6 +424,7 @@ fn Simulation.receive_packets(edit self) {
 
 fn Simulation.receive(edit self, envelope: Envelope) {
   proved require is_stale_or_genuine(envelope, @sample, @stations)
+  proved require if @brings_last_estimate(envelope) { @all_crashed_by(@now - 1) }
   claim @continues(old self) and @now == old @now
 
   // A packet of another sample is counted, whoever it's from or to, and changes nothing else.

@@ -36,10 +36,11 @@ pub spec fn Station.is_unused(self) -> Bool {
   every link in @links { link.queued == [] and link.handed_over == [] }
 }
 
-// Whether this is the same station as an earlier one.
+// Whether this is the same station as an earlier one, and hasn't put off its crash.
 pub spec fn Station.continues(self, earlier: Station) -> Bool {
   @id == earlier.id
     and @sensor == earlier.sensor
+    and (earlier.crashes_at is not some(due) or (@crashes_at is some(tick) and tick <= due))
     and @links.size == earlier.links.size
     and every peer, link in @links { link.continues(earlier.links[peer]) }
 }
@@ -163,6 +164,10 @@ pub fn Station.receive(edit self, envelope: Envelope, edit cluster: Cluster, edi
   claim @hears_only_its_links(cluster)
   claim every peer, link in @links {
     peer == envelope.from or link.has_only_sent_since((old @links)[peer])
+  }
+
+  claim every message in @links[envelope.from].handed_over {
+    (old @links)[envelope.from].handed_over.has(message) or envelope.packet.messages.has(message)
   }
 
   claim every peer: Link {

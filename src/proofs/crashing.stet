@@ -1,0 +1,43 @@
+// Why every crash comes before the agreement. A node needs an honest peer's last estimate to
+// finish, and that takes at least a tick to arrive.
+part of simulation
+
+spec fn Simulation.no_last_estimate_has_arrived(self) -> Bool {
+  every station in @stations, peer, link in station.links, message in link.handed_over {
+    not @cluster.is_last_estimate(peer, message)
+  }
+}
+
+spec fn Simulation.brings_last_estimate(self, envelope: Envelope) -> Bool {
+  envelope.sample == @sample and any message in envelope.packet.messages {
+    @cluster.is_last_estimate(envelope.from, message)
+  }
+}
+
+// A packet holds what was queued, and an honest node only queues what it has said.
+proof fn estimate_was_given(simulation: Simulation, envelope: Envelope) {
+  require is_stale_or_genuine(envelope, simulation.sample, simulation.stations)
+  claim if simulation.brings_last_estimate(envelope) { simulation.cluster.is_closing() }
+
+  if envelope.sample == simulation.sample {
+    sender = simulation.stations[envelope.from]
+    prove sender.forges_nothing(simulation.cluster)
+    prove every message in envelope.packet.messages {
+      sender.links[envelope.to].queued.has(message)
+    }
+  }
+}
+
+proof fn crashes_come_first(simulation: Simulation) {
+  require simulation.all_honest_finished()
+  claim simulation.all_crashed_by(simulation.now - 1)
+
+  Simulation { cluster, stations, .. } = simulation
+  if cluster.plan.size < 4 {
+    prove every id, station in stations { not cluster.faulty[id] and station.is_honest() }
+  } else if cluster.faulty.find_where(is_faulty => not is_faulty) is some(id) {
+    prove stations[id].hears_only_its_links(cluster)
+    finishing_takes_a_peer(cluster, id)
+    prove not simulation.no_last_estimate_has_arrived()
+  }
+}
