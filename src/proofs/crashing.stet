@@ -18,14 +18,6 @@ spec fn Simulation.brings_last_estimate(self, envelope: Envelope) -> Bool {
 proof fn estimate_was_given(simulation: Simulation, envelope: Envelope) {
   require is_stale_or_genuine(envelope, simulation.sample, simulation.stations)
   claim if simulation.brings_last_estimate(envelope) { simulation.cluster.is_closing() }
-
-  if envelope.sample == simulation.sample {
-    sender = simulation.stations[envelope.from]
-    prove sender.forges_nothing(simulation.cluster)
-    prove every message in envelope.packet.messages {
-      sender.links[envelope.to].queued.has(message)
-    }
-  }
 }
 
 proof fn crashes_come_first(simulation: Simulation) {

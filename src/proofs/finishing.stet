@@ -246,7 +246,6 @@ pub proof fn finishing_takes_a_peer(cluster: Cluster, id: NodeId) {
     votes = cluster.nodes[id].rounds[round].estimates.votes
     others = votes.with_item_at(id, none)
     peer = honest_among(others, cluster.faulty, vote => vote is some(value) and range.has(value))
-    prove is_honest(cluster.faulty, peer) and peer != id and votes[peer] is not none
     if votes[peer] is some(value) {
       prove cluster.nodes[id].has_heard(peer, Message { round, topic: :estimate, value })
     }
