@@ -26,7 +26,14 @@ pub fn Sample.sensors(self) -> List<Sensor> {
 }
 
 // The readings that were given, faulty ones included.
-pub fn Sample.readings(self) -> List<Reading> { @cells.filter_map(cell => cell?.reading) }
+pub fn Sample.readings(self) -> List<Reading> {
+  claim every value: Reading {
+    result.count(reading => reading == value)
+      == @cells.count(cell => cell is some(sensor) and sensor.reading == value)
+  }
+
+  @cells.filter_map(cell => cell?.reading)
+}
 
 pub fn SampleLog.parse(contents: [u8]) -> SampleLog {
   var title = "", names = List<Text>(), samples = List<Sample>()
