@@ -169,6 +169,10 @@ test "a cluster that the rules can promise nothing for is refused" with scenario
   with_tool(() => {
     expect run_command("-t 1 7 7 7:dead")
       == refused("fewer than a third of the nodes may be faulty, which is at most 0 of 3")
+    expect run_command("-t 0.1 7 7 7 7 7:dead 7:stuck")
+      == refused("fewer than a third of the nodes may be faulty, which is at most 1 of 6")
+    expect run_command("-t 0.1 --span 7.199999 0 0 7.2 7.2")
+      == refused("the honest readings differ by more than the --span of 7.199999")
     expect run_command("-t 1 --span 1 7 9")
       == refused("the honest readings differ by more than the --span of 1")
     expect run_command("-t 0 7") == refused("--tolerance must be more than 0 (see --help)")
@@ -814,5 +818,145 @@ test "a crash node crashes before a run of one round agrees" with scenarios {
       words = run.stdout.split_text("faulty: crashed at tick ")[1].words().list()
       expect (words[0].to_int(), words[1].to_int()) is (some(crash), some(end)) and 0 < crash < end
     }
+  })
+}
+
+test "three nodes trim nothing, so one wild reading moves them all" with scenarios {
+  with_tool(() => {
+    stdout = """
+      3 nodes, with 0 faulty. The rules bear up to 0, and run 4 rounds.
+
+      round  lowest  highest  gap
+      start  7       900      893
+      1-4    453.5   453.5    0
+
+      node  reading  final  status
+      1     7        453.5  finished at tick 12
+      2     7        453.5  finished at tick 12
+      3     900      453.5  finished at tick 12
+
+      12 ticks, 72 packets: 0 lost, 0 repeated.
+      Agreed on 453.5.
+
+      """
+    expect run_command("-t 100 --span 893 {perfect} 7 7 900")
+      == CommandResult { exit_code: 0, stdout }
+  })
+}
+
+test "a lone node agrees at tick 0, on its own reading" with scenarios {
+  with_tool(() => {
+    stdout = """
+      1 node, with 0 faulty. The rules bear up to 0, and run 1 round.
+
+      round  lowest  highest  gap
+      start  7.25    7.25     0
+      1      7.25    7.25     0
+
+      node  reading  final  status
+      1     7.25     7.25   finished at tick 0
+
+      0 ticks, 0 packets: 0 lost, 0 repeated.
+      Agreed on 7.25.
+
+      """
+    expect run_command("-t 0.1 --span 0 --step 0.1 --loss 100 --deadline 0 7.25")
+      == CommandResult { exit_code: 0, stdout }
+  })
+}
+
+// The last estimates are given at tick 3, and the run agrees at tick 4.
+const short_crash = "-t 1 --span 2 --seed 10 7.1 7.2 7.3 7.4:crash"
+
+test "a crash comes no later than the last round's first estimate" with scenarios {
+  with_tool(() => {
+    stdout = """
+      4 nodes, with 1 faulty. The rules bear up to 1, and run 1 round.
+
+      round  lowest  highest  gap
+      start  7.1     7.3      0.2
+      1      7.25    7.25     0
+
+      node  reading  final  status
+      1     7.1      7.25   finished at tick 4
+      2     7.2      7.25   finished at tick 4
+      3     7.3      7.25   finished at tick 4
+      4     7.4      -      faulty: crashed at tick 3
+
+      4 ticks, 45 packets: 0 lost, 0 repeated.
+      Agreed on 7.25.
+
+      """
+    expect run_command("{perfect} {short_crash}") == CommandResult { exit_code: 0, stdout }
+  })
+}
+
+test "a crash on the deadline's own tick is reported" with scenarios {
+  with_tool(() => {
+    stdout = """
+      4 nodes, with 1 faulty. The rules bear up to 1, and run 1 round.
+
+      round  lowest  highest  gap
+      start  7.1     7.3      0.2
+
+      node  reading  final  status
+      1     7.1      -      unfinished
+      2     7.2      -      unfinished
+      3     7.3      -      unfinished
+      4     7.4      -      faulty: crashed at tick 3
+
+      3 ticks, 36 packets: 0 lost, 0 repeated.
+      No agreement by the deadline. Do not dose.
+
+      """
+    expect run_command("--deadline 3 {perfect} {short_crash}")
+      == CommandResult { exit_code: 1, stdout }
+  })
+}
+
+test "samples that aren't run make a spell, across missed deadlines" with scenarios {
+  with_tool(() => {
+    log = """
+      time,A,B,C,D,E
+      a,7,7,9:stuck,9:stuck,9:dead
+      b,7,7,7,7,7
+      c,7,8.5,9,9,90
+      d,7,7,7,7,7
+      e,,7,9,9,
+
+      """
+    stdout = """
+      5 nodes. The rules bear up to 1, and run 8 rounds.
+
+      sample  faulty  ticks  stale  verdict
+      a       3       0      0      Too many faulty nodes. Do not dose.
+      b       0       31     0      No agreement by the deadline. Do not dose.
+      c       0       0      0      Readings wider than the span. Do not dose.
+      d       0       31     0      No agreement by the deadline. Do not dose.
+      e       2       0      0      Too many faulty nodes. Do not dose.
+
+      Check A: off from a to e, 3 samples.
+      Agreed on 0 of 5 samples.
+
+      """
+    expect run_on_log("-t 0.1 --span 14 {perfect} --drift 0.5 --deadline 31", log)
+      == CommandResult { exit_code: 1, stdout }
+  })
+}
+
+test "a first sample of whole numbers passes for the names" with scenarios {
+  with_tool(() => {
+    log = "08:00,7,8,9,90\n08:05,-0.000004,-0.000003,0,1\n08:10,7.1,7.2,7.3,7"
+    stdout = """
+      4 nodes. The rules bear up to 1, and run 8 rounds.
+
+      sample  faulty  ticks  stale  verdict
+      08:05   0       32     0      Agreed on -0.000002.
+      08:10   0       32     0      Agreed on 7.15.
+
+      Agreed on 2 of 2 samples.
+
+      """
+    expect run_on_log("-t 0.1 --span 14 {perfect}", log) == CommandResult { exit_code: 0, stdout }
   })
 }
