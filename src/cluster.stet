@@ -41,15 +41,16 @@ pub spec fn Cluster.is_caught_up(self) -> Bool {
   }
 }
 
-// Whether this has the same plan, faults and readings as an earlier cluster, and every final value
-// that it had.
+// Whether this has the same plan, faults and readings as an earlier cluster, and every unrounded
+// value that it had.
 pub spec fn Cluster.continues(self, earlier: Cluster) -> Bool {
   @plan == earlier.plan
     and @faulty == earlier.faulty
     and @nodes.size == earlier.nodes.size
     and every id, node in earlier.nodes {
       @nodes[id].reading == node.reading
-        and (node.final_value() is none or @nodes[id].final_value() == node.final_value())
+        and (node.unrounded_value() is none
+          or @nodes[id].unrounded_value() == node.unrounded_value())
     }
 }
 
@@ -140,16 +141,16 @@ pub fn Cluster.deliver(edit self, from: NodeId, to: NodeId, message: Message) ->
   replies
 }
 
-// Returns none for a node that's faulty, or hasn't finished.
-pub fn Cluster.final_values(self) -> List<Reading?> {
+// Each node's value after the last round, or none for one that's faulty or hasn't finished.
+pub fn Cluster.unrounded_values(self) -> List<Reading?> {
   claim result.size == @nodes.size
-  claim every id, final in result {
-    final == if @faulty[id] { none } else { @nodes[id].final_value() }
+  claim every id, unrounded in result {
+    unrounded == if @faulty[id] { none } else { @nodes[id].unrounded_value() }
   }
 
   // Each is within the range of the honest starting readings.
-  claim every final in result {
-    if final is some(value) {
+  claim every unrounded in result {
+    if unrounded is some(value) {
       (any id, node in @nodes { not @faulty[id] and node.reading <= value })
         and (any id, node in @nodes { not @faulty[id] and node.reading >= value })
     }
@@ -162,31 +163,31 @@ pub fn Cluster.final_values(self) -> List<Reading?> {
 
   proof gap_is_halved(self, @plan.rounds)
   prove every id, node in @nodes {
-    if not @faulty[id] and node.final_value() is some(value) {
+    if not @faulty[id] and node.unrounded_value() is some(value) {
       is_in_honest_range(@nodes, @faulty, value)
     }
   } by {
     stays_in_honest_range(self, id, @plan.rounds)
   }
 
-  List.filled_by(@nodes.size, id => if @faulty[id] { none } else { @nodes[id].final_value() })
+  List.filled_by(@nodes.size, id => if @faulty[id] { none } else { @nodes[id].unrounded_value() })
 }
 
-// Whether there's any safe way to move the final values onto multiples of the step.
+// Whether there's any safe way to move the unrounded values onto multiples of the step.
 pub spec fn Cluster.has_safe_multiples(self, step: Step) -> Bool {
-  @honest_range(0) is some(readings)
-    and @honest_range(@plan.rounds) is some(finals)
-    and can_round(finals, readings, step, @plan.tolerance)
+  @honest_range() is some(readings)
+    and @unrounded_range() is some(unrounded)
+    and can_round(unrounded, readings, step, @plan.tolerance)
 }
 
-// Whether the multiples nearest to the final values are within the honest readings, and within the
-// tolerance of each other.
+// Whether the multiples nearest to the unrounded values are within the honest readings, and within
+// the tolerance of each other.
 pub spec fn Cluster.nearest_are_safe(self, step: Step) -> Bool {
   every a in 0..@nodes.size, b in 0..@nodes.size {
     if is_honest(@faulty, a)
         and is_honest(@faulty, b)
-        and @nodes[a].final_value() is some(ours)
-        and @nodes[b].final_value() is some(theirs) {
+        and @nodes[a].unrounded_value() is some(ours)
+        and @nodes[b].unrounded_value() is some(theirs) {
       nearest_multiple(ours, step) - nearest_multiple(theirs, step) <= @plan.tolerance.units
         and (any id, node in @nodes {
           not @faulty[id] and node.reading.units <= nearest_multiple(ours, step)
@@ -198,25 +199,25 @@ pub spec fn Cluster.nearest_are_safe(self, step: Step) -> Bool {
   }
 }
 
-// Whether a node with this final value may pass that one to its pump.
-pub spec fn Cluster.follows_step(self, final: Reading, passed: Reading) -> Bool {
-  step = @plan.step else return passed == final
-  (passed.units - final.units).abs() < step.units
-    and is_small_move(final, passed, step, @plan.tolerance)
-    and (if is_multiple(final, step) { passed == final })
-    and (if @has_safe_multiples(step) { is_multiple(passed, step) } else { passed == final })
-    and (if @nearest_are_safe(step) { passed.units == nearest_multiple(final, step) })
+// Whether a node with this unrounded value may pass that one to its pump.
+pub spec fn Cluster.follows_step(self, unrounded: Reading, passed: Reading) -> Bool {
+  step = @plan.step else return passed == unrounded
+  (passed.units - unrounded.units).abs() < step.units
+    and is_small_move(unrounded, passed, step, @plan.tolerance)
+    and (if is_multiple(unrounded, step) { passed == unrounded })
+    and (if @has_safe_multiples(step) { is_multiple(passed, step) } else { passed == unrounded })
+    and (if @nearest_are_safe(step) { passed.units == nearest_multiple(unrounded, step) })
 }
 
-// What each honest node passes to its pump: its final value, moved onto the plan's step if there is
-// one. It takes an observer to do that safely, and every final value has a say in it.
+// What each honest node passes to its pump: its unrounded value, moved onto the plan's step if
+// there is one. It takes an observer to do that safely, and every honest node has a say in it.
 pub fn Cluster.pump_values(self) -> List<Reading?> {
-  proved require every id, node in @nodes { @faulty[id] or node.final_value() is not none }
+  proved require every id, node in @nodes { @faulty[id] or node.unrounded_value() is not none }
   claim result.size == @nodes.size
   claim every id, passed in result { (passed is none) == @faulty[id] }
   claim every id, passed in result {
     if passed is some(value) {
-      @nodes[id].final_value() is some(final) and @follows_step(final, value)
+      @nodes[id].unrounded_value() is some(unrounded) and @follows_step(unrounded, value)
     }
   }
 
@@ -229,31 +230,31 @@ pub fn Cluster.pump_values(self) -> List<Reading?> {
     if first is some(a) and second is some(b) { a - b <= @plan.tolerance }
   }
 
-  finals = @final_values()
-  step = @plan.step else return finals
-  (some(readings), some(ends)) =
-    (@honest_range(0), @honest_range(@plan.rounds)) else panic("the honest nodes have finished")
+  step = @plan.step else return @unrounded_values()
+  (some(readings), some(unrounded)) =
+    (@honest_range(), @unrounded_range()) else panic("the honest nodes have finished")
   prove if @nearest_are_safe(step) {
-    readings.low.units <= nearest_multiple(ends.low, step)
-      and nearest_multiple(ends.high, step) <= readings.high.units
-      and nearest_multiple(ends.high, step) - nearest_multiple(ends.low, step)
+    readings.low.units <= nearest_multiple(unrounded.low, step)
+      and nearest_multiple(unrounded.high, step) <= readings.high.units
+      and nearest_multiple(unrounded.high, step) - nearest_multiple(unrounded.low, step)
         <= @plan.tolerance.units
   }
 
   prove every value: Reading {
-    if ends.has(value) {
-      nearest_multiple(ends.low, step)
+    if unrounded.has(value) {
+      nearest_multiple(unrounded.low, step)
         <= nearest_multiple(value, step)
-        <= nearest_multiple(ends.high, step)
+        <= nearest_multiple(unrounded.high, step)
     }
   }
 
-  multiples = safe_multiples(ends, readings, step, @plan.tolerance) else return finals
-  finals.map(final => final.map(value => nearest_in(multiples, value, step)))
+  multiples =
+    safe_multiples(unrounded, readings, step, @plan.tolerance) else return @unrounded_values()
+  @unrounded_values().map(entry => entry.map(value => nearest_in(multiples, value, step)))
 }
 
 pub fn Cluster.is_finished(self) -> Bool {
-  claim result == every id, node in @nodes { @faulty[id] or node.final_value() is not none }
+  claim result == every id, node in @nodes { @faulty[id] or node.unrounded_value() is not none }
 
   // The honest nodes finish once their messages get through, whatever the others have or haven't
   // said.
@@ -264,7 +265,7 @@ pub fn Cluster.is_finished(self) -> Bool {
   }
 
   for id, node in @nodes {
-    if not @faulty[id] and node.final_value() is none { return false }
+    if not @faulty[id] and node.unrounded_value() is none { return false }
   }
 
   true
@@ -289,8 +290,14 @@ pub fn Cluster.is_closing(self) -> Bool {
   false
 }
 
+// The range of the honest starting readings.
+pub fn Cluster.honest_range(self) -> Range? { @range_after(0) }
+
+// The range of the honest nodes' unrounded values, once they have all finished.
+pub fn Cluster.unrounded_range(self) -> Range? { @range_after(@plan.rounds) }
+
 // The range of the honest nodes' values after this many rounds, once they all have one.
-pub fn Cluster.honest_range(self, rounds: Size) -> Range? {
+pub fn Cluster.range_after(self, rounds: Size) -> Range? {
   claim (result is not none)
     == every id, node in @nodes { @faulty[id] or node.value_after(rounds) is not none }
 

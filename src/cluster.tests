@@ -6,7 +6,7 @@ expect Cluster(Plan(2, 1, 1), [7, 8.000001], [false, false]) fails Refusal.wider
 
 test "a faulty node's reading needn't be within the span" {
   cluster = Cluster(Plan(4, 1, 1), [7, 8, 900, 7], [false, false, true, false])
-  expect cluster.honest_range(0) == Range { low: 7, high: 8 }
+  expect cluster.honest_range() == Range { low: 7, high: 8 }
 }
 
 data Delivery { from: NodeId, to: NodeId, message: Message }
@@ -63,14 +63,14 @@ test "honest nodes finish in range and in tolerance, whatever the order and the 
   var adversary = Adversary.start(Cluster(Plan(size, 8, 1), readings, faulty), seed)
   adversary.deliver_all()
 
-  finals = adversary.cluster.final_values()
+  unrounded = adversary.cluster.unrounded_values()
   honest = List.filled_by(size, id => id).filter(id => not faulty[id])
   expect adversary.cluster.is_finished()
   for id in honest {
-    value = finals[id] else panic("every honest node has finished")
+    value = unrounded[id] else panic("every honest node has finished")
     expect honest.any(other => readings[other] <= value)
     expect honest.any(other => readings[other] >= value)
-    expect honest.all(other => finals[other] is some(theirs) and value - theirs <= 1)
+    expect honest.all(other => unrounded[other] is some(theirs) and value - theirs <= 1)
   }
 }
 
@@ -111,5 +111,5 @@ test "an adversary can hold the gap to a halving, so every round is needed" {
   }
 
   expect [0, 1, 2, 3].map(rounds => cluster.nodes[2].value_after(rounds)) == [8, 4, 2, 1]
-  expect cluster.final_values() == [0, 0, 1, none]
+  expect cluster.unrounded_values() == [0, 0, 1, none]
 }

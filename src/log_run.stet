@@ -79,13 +79,12 @@ pub fn verdict_of(simulation: Simulation) -> Verdict {
   claim if simulation.all_honest_finished() {
     result is :agreed(dose, unrounded)
       and simulation.agreement() == dose
-      and simulation.cluster.honest_range(simulation.cluster.plan.rounds) == unrounded
+      and simulation.cluster.unrounded_range() == unrounded
   } else {
     result is :missed_deadline
   }
 
   dose = simulation.agreement() else return :missed_deadline
-  cluster = simulation.cluster
-  unrounded = cluster.honest_range(cluster.plan.rounds) else panic("the honest nodes have finished")
+  unrounded = simulation.cluster.unrounded_range() else panic("the honest nodes have finished")
   :agreed(dose, unrounded)
 }

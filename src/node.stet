@@ -20,7 +20,7 @@ pub type Node {
 
 pub fn Node.new(plan: Plan, reading: Reading) -> Node {
   claim result.size == plan.size and result.rounds.size == plan.rounds and result.reading == reading
-  claim result.is_starting() and result.final_value() is none
+  claim result.is_starting() and result.unrounded_value() is none
 
   Node { size: plan.size, reading, rounds: List.filled(plan.rounds, Round(plan.size)) }
 }
@@ -33,7 +33,9 @@ pub fn Node.value_after(self, rounds: Size) -> Reading? {
   (try (try @rounds.get(rounds - 1)).outcome).middle()
 }
 
-pub fn Node.final_value(self) -> Reading? { @value_after(@rounds.size) }
+// The value that the last round ended on, before any step rounds it. A node that has one has
+// finished.
+pub fn Node.unrounded_value(self) -> Reading? { @value_after(@rounds.size) }
 
 pub fn Node.has_said(self, message: Message) -> Bool {
   round = @rounds.get(message.round) else return false
@@ -59,8 +61,8 @@ pub fn Node.hear(edit self, from: NodeId, message: Message) -> List<Message> {
 
   claim @size == old @size and @reading == old @reading and @rounds.size == old @rounds.size
 
-  // A node never changes its final value, or takes back anything that it has said.
-  claim if (old self).final_value() is some(value) { @final_value() == value }
+  // A node never changes its unrounded value, or takes back anything that it has said.
+  claim if (old self).unrounded_value() is some(value) { @unrounded_value() == value }
   claim every said: Message {
     if (old self).has_said(said) { @has_said(said) }
   }

@@ -1,6 +1,6 @@
 // Delivers every message to every node in the order that it was sent, this many times in a row.
 // There's one node for each reading, and the plan's other nodes never speak.
-fn final_values(plan: Plan, readings: [Reading], copies: Size = 1) -> List<Reading?> {
+fn unrounded_values(plan: Plan, readings: [Reading], copies: Size = 1) -> List<Reading?> {
   var nodes = readings.map(reading => Node(plan, reading))
   var queue = Deque<(NodeId, Message)>()
   for id, node in nodes { queue.push_back((id, node.first_message())) }
@@ -12,21 +12,21 @@ fn final_values(plan: Plan, readings: [Reading], copies: Size = 1) -> List<Readi
     }
   }
 
-  nodes.map(node => node.final_value())
+  nodes.map(node => node.unrounded_value())
 }
 
-expect final_values(Plan(1, 14, 0.1), [7.2]) == [7.2]
+expect unrounded_values(Plan(1, 14, 0.1), [7.2]) == [7.2]
 
 // With three nodes none may be faulty, so nothing is trimmed.
-expect final_values(Plan(3, 14, 0.1), [7, 7.1, 8]) == [7.5, 7.5, 7.5]
-expect final_values(Plan(4, 14, 0.1), [1, 7, 8, 13]) == [7.5, 7.5, 7.5, 7.5]
+expect unrounded_values(Plan(3, 14, 0.1), [7, 7.1, 8]) == [7.5, 7.5, 7.5]
+expect unrounded_values(Plan(4, 14, 0.1), [1, 7, 8, 13]) == [7.5, 7.5, 7.5, 7.5]
 
 test "three nodes of four finish without the other" {
-  expect final_values(Plan(4, 14, 0.1), [7, 7.1, 8]) == [7.1, 7.1, 7.1]
+  expect unrounded_values(Plan(4, 14, 0.1), [7, 7.1, 8]) == [7.1, 7.1, 7.1]
 }
 
 test "two nodes of four never finish, however often they repeat themselves" {
-  expect final_values(Plan(4, 14, 0.1), [7, 8], copies: 5) == [none, none]
+  expect unrounded_values(Plan(4, 14, 0.1), [7, 8], copies: 5) == [none, none]
 }
 
 test "a vote from an earlier round doesn't count in a later one" {

@@ -41,8 +41,8 @@ fn progress(cluster: Cluster) -> Text {
   var rows: List<List<Text>> = [["round", "lowest", "highest", "gap"]]
   var first = 0
   for last in 0..=cluster.plan.rounds {
-    range = cluster.honest_range(last)
-    if 0 < last < cluster.plan.rounds and cluster.honest_range(last + 1) == range { continue }
+    range = cluster.range_after(last)
+    if 0 < last < cluster.plan.rounds and cluster.range_after(last + 1) == range { continue }
     label = if last == 0 { "start" } else if first == last { "{last}" } else { "{first}-{last}" }
     if range is some(ended) {
       rows.push([label, shown(ended.low), shown(ended.high), shown(ended.width())])

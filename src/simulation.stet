@@ -85,7 +85,8 @@ pub spec fn Simulation.simulates(
     and every id, station in @stations { station.sensor == sensors[id] }
 }
 
-// Whether this simulates the same things as an earlier one, and has every final value that it had.
+// Whether this simulates the same things as an earlier one, and has every unrounded value that it
+// had.
 pub spec fn Simulation.continues(self, earlier: Simulation) -> Bool {
   @cluster.continues(earlier.cluster)
     and @sample == earlier.sample
@@ -95,7 +96,7 @@ pub spec fn Simulation.continues(self, earlier: Simulation) -> Bool {
 
 pub spec fn Simulation.all_honest_finished(self) -> Bool {
   every id, station in @stations {
-    if station.is_honest() { @cluster.nodes[id].final_value() is not none }
+    if station.is_honest() { @cluster.nodes[id].unrounded_value() is not none }
   }
 }
 
@@ -117,7 +118,7 @@ pub spec fn Simulation.is_honest_final(self, value: Reading) -> Bool {
     and any id, station in @stations { station.is_honest() and @cluster.pump_values()[id] == value }
 }
 
-pub spec fn Simulation.is_among_honest_readings(self, value: Reading) -> Bool {
+pub spec fn Simulation.is_in_honest_range(self, value: Reading) -> Bool {
   (any station in @stations { station.is_honest() and station.sensor.reading <= value })
     and (any station in @stations { station.is_honest() and station.sensor.reading >= value })
 }
@@ -271,23 +272,25 @@ pub fn Simulation.pump_values(self) -> List<Reading?> {
   claim result.size == @stations.size
   claim every id, passed in result {
     (passed is not none)
-      == (@stations[id].is_honest() and @cluster.nodes[id].final_value() is not none)
+      == (@stations[id].is_honest() and @cluster.nodes[id].unrounded_value() is not none)
   }
 
   // Even if the deadline came first, each is safe to dose by.
   claim every passed in result {
-    if passed is some(value) { @is_among_honest_readings(value) }
+    if passed is some(value) { @is_in_honest_range(value) }
   }
 
   claim every first in result, second in result {
     if first is some(a) and second is some(b) { a - b <= @cluster.plan.tolerance }
   }
 
-  // None is far from its node's final value, and a multiple stays as it is.
+  // None is far from its node's unrounded value, and a multiple stays as it is.
   claim every id, passed in result {
-    if passed is some(value) and @cluster.nodes[id].final_value() is some(final) {
-      is_small_move(final, value, @cluster.plan.step, @cluster.plan.tolerance)
-        and if @cluster.plan.step is not some(step) or is_multiple(final, step) { value == final }
+    if passed is some(value) and @cluster.nodes[id].unrounded_value() is some(unrounded) {
+      is_small_move(unrounded, value, @cluster.plan.step, @cluster.plan.tolerance)
+        and if @cluster.plan.step is not some(step) or is_multiple(unrounded, step) {
+          value == unrounded
+        }
     }
   }
 
@@ -299,8 +302,8 @@ pub fn Simulation.pump_values(self) -> List<Reading?> {
   }
 
   if @cluster.is_finished() { return @cluster.pump_values() }
-  finals = @cluster.final_values()
-  if @cluster.plan.step is none or finals.all(final => final is none) { return finals }
+  unrounded = @cluster.unrounded_values()
+  if @cluster.plan.step is none or unrounded.all(value => value is none) { return unrounded }
 
   // A node can't take its value back, so it has to leave room for those that finish later. A copy
   // of the run shows where they will. It does end, since packets got through to the first node.
@@ -310,10 +313,10 @@ pub fn Simulation.pump_values(self) -> List<Reading?> {
   prove every id, node in rest.cluster.nodes {
     node.reading == @stations[id].sensor.reading
       and rest.cluster.faulty[id] != @stations[id].is_honest()
-      and (finals[id] is none or node.final_value() == finals[id])
+      and (unrounded[id] is none or node.unrounded_value() == unrounded[id])
   }
 
-  List.filled_by(finals.size, id => if finals[id] is none { none } else { values[id] })
+  List.filled_by(unrounded.size, id => if unrounded[id] is none { none } else { values[id] })
 }
 
 // The range of the values that the honest nodes pass to their pumps, once they all have one.
@@ -337,14 +340,14 @@ pub fn Simulation.agreement(self) -> Range? {
   // It's safe to dose by.
   claim if result is some(range) {
     range.high - range.low <= @cluster.plan.tolerance
-      and @is_among_honest_readings(range.low)
-      and @is_among_honest_readings(range.high)
+      and @is_in_honest_range(range.low)
+      and @is_in_honest_range(range.high)
   }
 
   // The step hasn't moved either end far.
   spec plan = @cluster.plan
   claim if result is some(range) {
-    @cluster.honest_range(plan.rounds) is some(unrounded)
+    @cluster.unrounded_range() is some(unrounded)
       and is_small_move(unrounded.low, range.low, plan.step, plan.tolerance)
       and is_small_move(unrounded.high, range.high, plan.step, plan.tolerance)
   }

@@ -27,13 +27,13 @@ fn expect_agreement(sensors: [Sensor], finals: [Reading?]) {
 
 test "a lone node has its value at once" {
   simulation = simulated(honest([7.2]), rough)
-  expect simulation.cluster.final_values() == [7.2]
+  expect simulation.cluster.unrounded_values() == [7.2]
   expect simulation.stations[0].finished_at == 0
 }
 
 test "three nodes outlast a dead one" {
   sensors = honest([7, 7.1, 8]) + [Sensor { reading: 0, fault: :dead }]
-  expect simulated(sensors, rough).cluster.final_values() == [7.1, 7.1, 7.1, none]
+  expect simulated(sensors, rough).cluster.unrounded_values() == [7.1, 7.1, 7.1, none]
 }
 
 test "a node that crashes hears nothing more" {
@@ -47,12 +47,15 @@ test "liars who are all alike can't drag the honest nodes to either side" {
   fault = each(Fault.all)
   liar = Sensor { reading: each(-max_reading, max_reading), fault }
   sensors = [liar] + honest([0, 14, 0, 14, 7]) + [liar]
-  expect_agreement(sensors, simulated(sensors, rough, seed: u64(each(0..5))).cluster.final_values())
+  expect_agreement(
+    sensors,
+    simulated(sensors, rough, seed: u64(each(0..5))).cluster.unrounded_values(),
+  )
 }
 
 test "honest nodes that read the same keep that very reading" {
   sensors = honest([7.3, 7.3, 7.3]) + [Sensor { reading: 7.4, fault: each(Fault.all) }]
-  expect simulated(sensors, rough).cluster.final_values() == [7.3, 7.3, 7.3, none]
+  expect simulated(sensors, rough).cluster.unrounded_values() == [7.3, 7.3, 7.3, none]
 }
 
 test "a stuck node's reading does reach the others" {
@@ -190,7 +193,7 @@ test "a run is as slow, as lossy and as repetitive as its network" {
 
 test "nodes finish though 99 packets in 100 are lost" {
   sensors = honest([1, 5, 9, 13])
-  expect_agreement(sensors, simulated(sensors, Conditions { loss: 99 }).cluster.final_values())
+  expect_agreement(sensors, simulated(sensors, Conditions { loss: 99 }).cluster.unrounded_values())
 }
 
 // Nodes would finish even if the simulation neglected a link, since they bear a faulty peer.
@@ -219,7 +222,7 @@ test "every node hears every other one out, and then the network falls quiet" {
 test "nobody makes up a value if nothing gets through" {
   simulation = simulated(honest([7, 7, 7, 7]), Conditions { loss: 100 })
   expect simulation.now == 100_000
-  expect simulation.cluster.final_values() == [none, none, none, none]
+  expect simulation.cluster.unrounded_values() == [none, none, none, none]
 }
 
 test "a node's finishing time is the tick at which it first has a final value" {
@@ -230,7 +233,7 @@ test "a node's finishing time is the tick at which it first has a final value" {
     simulation.run(deadline: tick)
     expect simulation.now == tick
     for id, edit time in times {
-      if time is none and simulation.cluster.final_values()[id] is not none { time = tick }
+      if time is none and simulation.cluster.unrounded_values()[id] is not none { time = tick }
       expect simulation.stations[id].finished_at == time
     }
 
@@ -264,7 +267,7 @@ test "honest nodes agree, with any faults and on any network" (
   rng.shuffle(edit sensors)
 
   simulation = simulated(sensors, Conditions { loss, repeat, max_delay }, seed)
-  expect_agreement(sensors, simulation.cluster.final_values())
+  expect_agreement(sensors, simulation.cluster.unrounded_values())
 }
 
 test "every crash node gets to speak, and then stops before the run agrees" (
@@ -334,7 +337,7 @@ test "a packet is still stale many samples later" {
   for _ in 0..300 { simulation = simulation.followed_by(honest([2, 2, 2, 2])) }
   simulation.run(deadline: none)
   expect simulation.stale == due and due > 0
-  expect simulation.cluster.final_values() == [2, 2, 2, 2]
+  expect simulation.cluster.unrounded_values() == [2, 2, 2, 2]
 }
 
 test "a crashed node returns at a new sample, and a crash counts from its sample's start" {
@@ -349,7 +352,7 @@ test "a crashed node returns at a new sample, and a crash counts from its sample
   // A quorum now needs the node that crashed.
   simulation = simulation.followed_by([Sensor { reading: 0, fault: :dead }] + honest([1, 2, 3]))
   simulation.run(deadline: 20)
-  expect simulation.cluster.final_values() == [none, 2, 2, 2]
+  expect simulation.cluster.unrounded_values() == [none, 2, 2, 2]
 }
 
 // A sample is cut short, so that its first packets are still in flight. Those are the ones that a
@@ -366,7 +369,7 @@ test "no node hears a value from an earlier sample, whoever sent it" (
   simulation.run(deadline: 100_000)
 
   expect simulation.stale > 0
-  expect simulation.cluster.final_values() == [9, 9, 9, 9]
+  expect simulation.cluster.unrounded_values() == [9, 9, 9, 9]
   for node in simulation.cluster.nodes {
     for check in node.rounds[0].checks {
       heard = [check.echoed] + check.echoes.votes + check.vouches.votes

@@ -129,7 +129,9 @@ pub fn Station.crash_if_closing(edit self, cluster: Cluster, now: Int) {
 pub fn Station.note_if_finished(edit self, cluster: Cluster, now: Int) {
   require @id < cluster.nodes.size
 
-  if @finished_at is none and cluster.nodes[@id].final_value() is not none { @finished_at = now }
+  if @finished_at is none and cluster.nodes[@id].unrounded_value() is not none {
+    @finished_at = now
+  }
 }
 
 // Lets one tick pass on each link.

@@ -1,4 +1,4 @@
-// Moves the nodes' final values onto the steps that the pump is set in. Each takes the nearest
+// Moves the nodes' unrounded values onto the steps that the pump is set in. Each takes the nearest
 // multiple, unless that would leave the honest readings or part two nodes by more than the
 // tolerance. If the multiple on the other side is too far for any node, none is rounded.
 import ./plan { Step, Tolerance }
@@ -23,25 +23,30 @@ pub spec fn nearest_multiple(value: Reading, step: Step) -> Int {
   (value.units + (step.units - 1) / 2).floor_div(step.units) * step.units
 }
 
-// Whether small moves can take the lowest and highest final values to multiples that are within the
-// honest readings, and within the tolerance of each other.
-pub spec fn can_round(finals: Range, readings: Range, step: Step, tolerance: Tolerance) -> Bool {
+// Whether small moves can take the lowest and highest unrounded values to multiples that are within
+// the honest readings, and within the tolerance of each other.
+pub spec fn can_round(unrounded: Range, readings: Range, step: Step, tolerance: Tolerance) -> Bool {
   any low: Reading, high: Reading {
     is_multiple(low, step)
       and is_multiple(high, step)
       and readings.has(low)
       and readings.has(high)
       and high - low <= tolerance
-      and is_small_move(finals.low, low, step, tolerance)
-      and is_small_move(finals.high, high, step, tolerance)
+      and is_small_move(unrounded.low, low, step, tolerance)
+      and is_small_move(unrounded.high, high, step, tolerance)
   }
 }
 
 // Returns the multiples that the nodes may choose among, or none if they can't safely be rounded.
-// `finals` is the range of all the honest nodes' final values.
-pub fn safe_multiples(finals: Range, readings: Range, step: Step, tolerance: Tolerance) -> Range? {
-  require readings.has(finals.low), readings.has(finals.high), finals.width() <= tolerance
-  claim (result is not none) == can_round(finals, readings, step, tolerance)
+// `unrounded` is the range of all the honest nodes' values after the last round.
+pub fn safe_multiples(
+  unrounded: Range,
+  readings: Range,
+  step: Step,
+  tolerance: Tolerance,
+) -> Range? {
+  require readings.has(unrounded.low), readings.has(unrounded.high), unrounded.width() <= tolerance
+  claim (result is not none) == can_round(unrounded, readings, step, tolerance)
   claim if result is some(safe) {
     is_multiple(safe.low, step)
       and is_multiple(safe.high, step)
@@ -52,18 +57,20 @@ pub fn safe_multiples(finals: Range, readings: Range, step: Step, tolerance: Tol
 
   // No node has to move by a whole step, or by more than both half a step and the tolerance.
   claim if result is some(safe) {
-    move = max(safe.low.units - finals.low.units, finals.high.units - safe.high.units)
+    move = max(safe.low.units - unrounded.low.units, unrounded.high.units - safe.high.units)
     move < step.units and (2 * move <= step.units or move <= tolerance.units)
   }
 
   // One that's already on a multiple doesn't have to move at all.
   claim every value: Reading {
-    if finals.has(value) and is_multiple(value, step) { result is some(safe) and safe.has(value) }
+    if unrounded.has(value) and is_multiple(value, step) {
+      result is some(safe) and safe.has(value)
+    }
   }
 
   // It only departs from the nearest multiples if they aren't safe.
-  spec lowest = nearest_multiple(finals.low, step)
-  spec highest = nearest_multiple(finals.high, step)
+  spec lowest = nearest_multiple(unrounded.low, step)
+  spec highest = nearest_multiple(unrounded.high, step)
   claim if readings.low.units <= lowest
       and highest <= readings.high.units
       and highest - lowest <= tolerance.units {
@@ -71,18 +78,18 @@ pub fn safe_multiples(finals: Range, readings: Range, step: Step, tolerance: Tol
   }
 
   honest = try multiples_in(readings, step)
-  var low = nearest_in(honest, finals.low, step), high = nearest_in(honest, finals.high, step)
+  var low = nearest_in(honest, unrounded.low, step), high = nearest_in(honest, unrounded.high, step)
   if high - low > tolerance {
     // They're only ever one step too far apart. The end that was rounded further outward gives way,
     // so it's never one that was already a multiple.
-    if high - finals.high >= finals.low - low { high -= step } else { low += step }
+    if high - unrounded.high >= unrounded.low - low { high -= step } else { low += step }
   }
 
   // A value between the two moves by half a step at most, so only those outside can go too far.
   longest_move = max(Amount.units(step.units / 2), tolerance)
-  if low - finals.low > longest_move or finals.high - high > longest_move { return none }
-  prove is_multiple(low, step) and is_small_move(finals.low, low, step, tolerance)
-  prove is_multiple(high, step) and is_small_move(finals.high, high, step, tolerance)
+  if low - unrounded.low > longest_move or unrounded.high - high > longest_move { return none }
+  prove is_multiple(low, step) and is_small_move(unrounded.low, low, step, tolerance)
+  prove is_multiple(high, step) and is_small_move(unrounded.high, high, step, tolerance)
   Range { low, high }
 }
 

@@ -1,59 +1,59 @@
 import ./reading { max_reading }
 
-// Where two nodes end, if these are the lowest and highest final values.
-fn ends(
-  finals: (Reading, Reading),
+// Where two nodes end, if these are the lowest and highest unrounded values.
+fn rounded(
+  unrounded: (Reading, Reading),
   readings: (Reading, Reading),
   step: Step,
   tolerance: Tolerance = 1,
 ) -> (Reading, Reading)? {
   multiples = try safe_multiples(
-    Range { low: finals.0, high: finals.1 },
+    Range { low: unrounded.0, high: unrounded.1 },
     Range { low: readings.0, high: readings.1 },
     step,
     tolerance,
   )
 
-  (nearest_in(multiples, finals.0, step), nearest_in(multiples, finals.1, step))
+  (nearest_in(multiples, unrounded.0, step), nearest_in(multiples, unrounded.1, step))
 }
 
 test "a value takes the nearest multiple, and the lower of two, below zero too" {
-  expect ends((7.25, 7.250001), (0, 14), 0.1) == (7.2, 7.3)
-  expect ends((-7.25, -7.249999), (-14, 0), 0.1) == (-7.3, -7.2)
-  expect ends((-0.05, 0.05), (-1, 1), 0.1) == (-0.1, 0)
-  expect ends((0.000001, 0.000002), (0, 1), 0.000003) == (0, 0.000003)
+  expect rounded((7.25, 7.250001), (0, 14), 0.1) == (7.2, 7.3)
+  expect rounded((-7.25, -7.249999), (-14, 0), 0.1) == (-7.3, -7.2)
+  expect rounded((-0.05, 0.05), (-1, 1), 0.1) == (-0.1, 0)
+  expect rounded((0.000001, 0.000002), (0, 1), 0.000003) == (0, 0.000003)
 }
 
 test "a multiple outside the honest readings gives way to the one on the other side" {
-  expect ends((7.225, 7.225), (7.2, 7.4), 0.1) == (7.2, 7.2)
-  expect ends((7.225, 7.225), (7.200001, 7.4), 0.1) == (7.3, 7.3)
-  expect ends((7.275, 7.275), (7, 7.299999), 0.1) == (7.2, 7.2)
-  expect ends((7.225, 7.225), (7.200001, 7.299999), 0.1) is none
+  expect rounded((7.225, 7.225), (7.2, 7.4), 0.1) == (7.2, 7.2)
+  expect rounded((7.225, 7.225), (7.200001, 7.4), 0.1) == (7.3, 7.3)
+  expect rounded((7.275, 7.275), (7, 7.299999), 0.1) == (7.2, 7.2)
+  expect rounded((7.225, 7.225), (7.200001, 7.299999), 0.1) is none
 }
 
 test "if the nearest multiples are too far apart, the one that was further off gives way" {
-  expect ends((7.1, 7.45), (0, 14), 0.25, tolerance: 0.5) == (7, 7.5)
-  expect ends((7.1, 7.45), (0, 14), 0.25, tolerance: 0.499999) == (7.25, 7.5)
-  expect ends((7, 7.45), (0, 14), 0.25, tolerance: 0.45) == (7, 7.25)
-  expect ends((7.24, 7.26), (0, 14), 0.1, tolerance: 0.06) == (7.2, 7.2)
+  expect rounded((7.1, 7.45), (0, 14), 0.25, tolerance: 0.5) == (7, 7.5)
+  expect rounded((7.1, 7.45), (0, 14), 0.25, tolerance: 0.499999) == (7.25, 7.5)
+  expect rounded((7, 7.45), (0, 14), 0.25, tolerance: 0.45) == (7, 7.25)
+  expect rounded((7.24, 7.26), (0, 14), 0.1, tolerance: 0.06) == (7.2, 7.2)
 }
 
 test "no node is rounded if one would move by more than both half a step and the tolerance" {
-  expect ends((7.24, 7.26), (0, 14), 0.1, tolerance: each(0.02, 0.059999)) is none
-  expect ends((7.25, 7.25), (7.01, 9), 0.5, tolerance: 0.1) == (7.5, 7.5)
-  expect ends((7.249999, 7.3), (7.01, 9), 0.5, tolerance: 0.1) is none
-  expect ends((7.2, 7.250001), (0, 7.49), 0.5, tolerance: 0.1) is none
+  expect rounded((7.24, 7.26), (0, 14), 0.1, tolerance: each(0.02, 0.059999)) is none
+  expect rounded((7.25, 7.25), (7.01, 9), 0.5, tolerance: 0.1) == (7.5, 7.5)
+  expect rounded((7.249999, 7.3), (7.01, 9), 0.5, tolerance: 0.1) is none
+  expect rounded((7.2, 7.250001), (0, 7.49), 0.5, tolerance: 0.1) is none
 }
 
 test "the step may be any amount, with readings as large as the limit" {
   widest: (Reading, Reading) = (-max_reading, max_reading)
   largest: Step = Amount.units(Int.max_value())
-  expect ends(widest, widest, largest, tolerance: largest) == (0, 0)
-  expect ends(widest, widest, 0.000001, tolerance: largest) == widest
-  expect ends(widest, widest, 600_000_000_000, tolerance: largest)
+  expect rounded(widest, widest, largest, tolerance: largest) == (0, 0)
+  expect rounded(widest, widest, 0.000001, tolerance: largest) == widest
+  expect rounded(widest, widest, 600_000_000_000, tolerance: largest)
     == (-600_000_000_000, 600_000_000_000)
-  expect ends((1, 1), (1, max_reading), largest) is none
-  expect ends((-1, -1), (-max_reading, -1), largest) is none
+  expect rounded((1, 1), (1, max_reading), largest) is none
+  expect rounded((-1, -1), (-max_reading, -1), largest) is none
 }
 
 // The ticket's rule, found by a search.
@@ -67,8 +67,8 @@ fn millionths(low: Int, high: Int) -> Range {
 }
 
 fn expect_rules_kept(low: Int, high: Int, readings: Range, step: Int, tolerance: Int) {
-  finals = millionths(low, high)
-  found = safe_multiples(finals, readings, Amount.units(step), Amount.units(tolerance))
+  unrounded = millionths(low, high)
+  found = safe_multiples(unrounded, readings, Amount.units(step), Amount.units(tolerance))
   (least, most) = (readings.low.units, readings.high.units)
   honest =
     List.filled_by(most - least + 1, offset => least + offset).filter(value => value % step == 0)

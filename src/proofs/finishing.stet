@@ -234,7 +234,7 @@ proof fn gets_through(cluster: Cluster, rounds: Size) {
 // than its own and the faulty ones'.
 pub proof fn finishing_takes_a_peer(cluster: Cluster, id: NodeId) {
   require id < cluster.nodes.size, cluster.plan.size >= 4
-  require cluster.nodes[id].final_value() is not none
+  require cluster.nodes[id].unrounded_value() is not none
   claim any peer: Int, message: Message {
     peer != id
       and cluster.is_last_estimate(peer, message)
