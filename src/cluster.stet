@@ -3,6 +3,9 @@
 //
 // Whoever drives a cluster may deliver messages in any order, any number of times or never, and may
 // say anything at all in a faulty node's name.
+//
+// A node starts from its reading, and its last round ends on its unrounded value. Its final value,
+// which is reported and goes to the pump, is that value after any rounding to the plan's step.
 part proofs/counting, proofs/vouching, proofs/honest_range, proofs/agreement, proofs/finishing
 
 import ./ballot { NodeId, max_faulty, quorum }
@@ -199,31 +202,31 @@ pub spec fn Cluster.nearest_are_safe(self, step: Step) -> Bool {
   }
 }
 
-// Whether a node with this unrounded value may pass that one to its pump.
-pub spec fn Cluster.follows_step(self, unrounded: Reading, passed: Reading) -> Bool {
-  step = @plan.step else return passed == unrounded
-  (passed.units - unrounded.units).abs() < step.units
-    and is_small_move(unrounded, passed, step, @plan.tolerance)
-    and (if is_multiple(unrounded, step) { passed == unrounded })
-    and (if @has_safe_multiples(step) { is_multiple(passed, step) } else { passed == unrounded })
-    and (if @nearest_are_safe(step) { passed.units == nearest_multiple(unrounded, step) })
+// Whether a node with this unrounded value may have that final value.
+pub spec fn Cluster.follows_step(self, unrounded: Reading, final: Reading) -> Bool {
+  step = @plan.step else return final == unrounded
+  (final.units - unrounded.units).abs() < step.units
+    and is_small_move(unrounded, final, step, @plan.tolerance)
+    and (if is_multiple(unrounded, step) { final == unrounded })
+    and (if @has_safe_multiples(step) { is_multiple(final, step) } else { final == unrounded })
+    and (if @nearest_are_safe(step) { final.units == nearest_multiple(unrounded, step) })
 }
 
-// What each honest node passes to its pump: its unrounded value, moved onto the plan's step if
-// there is one. It takes an observer to do that safely, and every honest node has a say in it.
-pub fn Cluster.pump_values(self) -> List<Reading?> {
+// Each node's final value, or none for a faulty one. It takes an observer to round safely, since
+// that depends on the readings and the unrounded values of all the honest nodes.
+pub fn Cluster.final_values(self) -> List<Reading?> {
   proved require every id, node in @nodes { @faulty[id] or node.unrounded_value() is not none }
   claim result.size == @nodes.size
-  claim every id, passed in result { (passed is none) == @faulty[id] }
-  claim every id, passed in result {
-    if passed is some(value) {
+  claim every id, final in result { (final is none) == @faulty[id] }
+  claim every id, final in result {
+    if final is some(value) {
       @nodes[id].unrounded_value() is some(unrounded) and @follows_step(unrounded, value)
     }
   }
 
   // No step takes a pump outside the honest readings, or further than the tolerance from another.
-  claim every passed in result {
-    if passed is some(value) { is_in_honest_range(@nodes, @faulty, value) }
+  claim every final in result {
+    if final is some(value) { is_in_honest_range(@nodes, @faulty, value) }
   }
 
   claim every first in result, second in result {

@@ -8,9 +8,8 @@ import ./simulation { Plant, Simulation, has_few_faulty, is_within_span, startin
 import ./station { Sensor }
 import ./step { is_small_move }
 
-// `dose` is the range of the values that the pumps are given, and `unrounded` is what it would be
-// with no step.
-pub type Verdict = agreed(dose: Range, unrounded: Range) | missed_deadline | refused(Refusal)
+// An agreement has the range of the honest nodes' final values, and that of their unrounded ones.
+pub type Verdict = agreed(final: Range, unrounded: Range) | missed_deadline | refused(Refusal)
 
 // What came of one sample.
 pub data Outcome { verdict: Verdict, ticks: Int = 0, stale: Int = 0 }
@@ -27,11 +26,11 @@ spec fn Outcome.keeps_rules(self, sensors: [Sensor], plan: Plan, deadline: Size?
   }
 
   match @verdict {
-    :agreed(dose, unrounded) => dose.high - dose.low <= plan.tolerance
-      and (any sensor in sensors { sensor.fault is none and sensor.reading <= dose.low })
-      and (any sensor in sensors { sensor.fault is none and sensor.reading >= dose.high })
-      and is_small_move(unrounded.low, dose.low, plan.step, plan.tolerance)
-      and is_small_move(unrounded.high, dose.high, plan.step, plan.tolerance)
+    :agreed(final, unrounded) => final.high - final.low <= plan.tolerance
+      and (any sensor in sensors { sensor.fault is none and sensor.reading <= final.low })
+      and (any sensor in sensors { sensor.fault is none and sensor.reading >= final.high })
+      and is_small_move(unrounded.low, final.low, plan.step, plan.tolerance)
+      and is_small_move(unrounded.high, final.high, plan.step, plan.tolerance)
       and (deadline is not some(last) or @ticks <= last)
     :missed_deadline => deadline is some(last) and @ticks == last
     :refused(_) => false
@@ -77,14 +76,14 @@ pub fn run_log(
 
 pub fn verdict_of(simulation: Simulation) -> Verdict {
   claim if simulation.all_honest_finished() {
-    result is :agreed(dose, unrounded)
-      and simulation.agreement() == dose
+    result is :agreed(final, unrounded)
+      and simulation.agreement() == final
       and simulation.cluster.unrounded_range() == unrounded
   } else {
     result is :missed_deadline
   }
 
-  dose = simulation.agreement() else return :missed_deadline
+  final = simulation.agreement() else return :missed_deadline
   unrounded = simulation.cluster.unrounded_range() else panic("the honest nodes have finished")
-  :agreed(dose, unrounded)
+  :agreed(final, unrounded)
 }

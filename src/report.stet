@@ -56,7 +56,7 @@ fn progress(cluster: Cluster) -> Text {
 
 fn nodes(simulation: Simulation) -> Text {
   var rows: List<List<Text>> = [["node", "reading", "final", "status"]]
-  for id, final in simulation.pump_values() {
+  for id, final in simulation.final_values() {
     station = simulation.stations[id]
     rows.push([
       "{id + 1}",
@@ -96,8 +96,8 @@ fn sentence(verdict: Verdict, plan: Plan) -> Text {
   claim verdict is :agreed(_, _) or result.ends_with("Do not dose.")
 
   match verdict {
-    :agreed(dose, _) if dose.low == dose.high => "Agreed on {shown(dose.low)}."
-    :agreed(dose, _) => "Agreed on {shown(dose.low)} to {shown(dose.high)}, "
+    :agreed(final, _) if final.low == final.high => "Agreed on {shown(final.low)}."
+    :agreed(final, _) => "Agreed on {shown(final.low)} to {shown(final.high)}, "
       + "within the tolerance of {shown(plan.tolerance)}."
     :missed_deadline => "No agreement by the deadline. Do not dose."
     :refused(:too_many_faulty) => "Too many faulty nodes. Do not dose."

@@ -114,8 +114,9 @@ pub spec fn Simulation.honest_links_are_drained(self) -> Bool {
 }
 
 pub spec fn Simulation.is_honest_final(self, value: Reading) -> Bool {
-  @all_honest_finished()
-    and any id, station in @stations { station.is_honest() and @cluster.pump_values()[id] == value }
+  @all_honest_finished() and any id, station in @stations {
+    station.is_honest() and @cluster.final_values()[id] == value
+  }
 }
 
 pub spec fn Simulation.is_in_honest_range(self, value: Reading) -> Bool {
@@ -267,17 +268,17 @@ pub fn Simulation.run(edit self, deadline: Int?) {
   }
 }
 
-// What each node has passed to its pump, or none for one that's faulty or hasn't finished.
-pub fn Simulation.pump_values(self) -> List<Reading?> {
+// Each node's final value, or none for one that's faulty or hasn't finished.
+pub fn Simulation.final_values(self) -> List<Reading?> {
   claim result.size == @stations.size
-  claim every id, passed in result {
-    (passed is not none)
+  claim every id, final in result {
+    (final is not none)
       == (@stations[id].is_honest() and @cluster.nodes[id].unrounded_value() is not none)
   }
 
   // Even if the deadline came first, each is safe to dose by.
-  claim every passed in result {
-    if passed is some(value) { @is_in_honest_range(value) }
+  claim every final in result {
+    if final is some(value) { @is_in_honest_range(value) }
   }
 
   claim every first in result, second in result {
@@ -285,8 +286,8 @@ pub fn Simulation.pump_values(self) -> List<Reading?> {
   }
 
   // None is far from its node's unrounded value, and a multiple stays as it is.
-  claim every id, passed in result {
-    if passed is some(value) and @cluster.nodes[id].unrounded_value() is some(unrounded) {
+  claim every id, final in result {
+    if final is some(value) and @cluster.nodes[id].unrounded_value() is some(unrounded) {
       is_small_move(unrounded, value, @cluster.plan.step, @cluster.plan.tolerance)
         and if @cluster.plan.step is not some(step) or is_multiple(unrounded, step) {
           value == unrounded
@@ -294,14 +295,14 @@ pub fn Simulation.pump_values(self) -> List<Reading?> {
     }
   }
 
-  claim if @all_honest_finished() { result == @cluster.pump_values() }
+  claim if @all_honest_finished() { result == @cluster.final_values() }
 
   prove every id, node in @cluster.nodes {
     node.reading == @stations[id].sensor.reading
       and @cluster.faulty[id] != @stations[id].is_honest()
   }
 
-  if @cluster.is_finished() { return @cluster.pump_values() }
+  if @cluster.is_finished() { return @cluster.final_values() }
   unrounded = @cluster.unrounded_values()
   if @cluster.plan.step is none or unrounded.all(value => value is none) { return unrounded }
 
@@ -309,7 +310,7 @@ pub fn Simulation.pump_values(self) -> List<Reading?> {
   // of the run shows where they will. It does end, since packets got through to the first node.
   var rest = copy self
   rest.run(deadline: none)
-  values = rest.cluster.pump_values()
+  values = rest.cluster.final_values()
   prove every id, node in rest.cluster.nodes {
     node.reading == @stations[id].sensor.reading
       and rest.cluster.faulty[id] != @stations[id].is_honest()
@@ -319,7 +320,7 @@ pub fn Simulation.pump_values(self) -> List<Reading?> {
   List.filled_by(unrounded.size, id => if unrounded[id] is none { none } else { values[id] })
 }
 
-// The range of the values that the honest nodes pass to their pumps, once they all have one.
+// The range of the honest nodes' final values, once they all have one.
 pub fn Simulation.agreement(self) -> Range? {
   claim never panics
   claim (result is not none) == @all_honest_finished()
@@ -358,7 +359,7 @@ pub fn Simulation.agreement(self) -> Range? {
 
   if not @cluster.is_finished() { return none }
   proof crashes_come_first(self)
-  finals = @cluster.pump_values()
+  finals = @cluster.final_values()
   values = finals.filter_map(final => final)
   prove any id, is_faulty in @cluster.faulty { not is_faulty and finals[id] is not none }
   (some(low), some(high)) = (values.min(), values.max()) else panic("most nodes are honest")

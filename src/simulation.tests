@@ -14,10 +14,10 @@ fn simulated(sensors: [Sensor], conditions: Conditions, seed: u64 = 1) -> Simula
 
 fn honest(readings: [Reading]) -> List<Sensor> { readings.map(reading => Sensor { reading }) }
 
-// The spec's three promises, checked from the sensors and the final values alone.
-fn expect_agreement(sensors: [Sensor], finals: [Reading?]) {
+// The spec's three promises, checked from the sensors and their nodes' values alone.
+fn expect_agreement(sensors: [Sensor], by_node: [Reading?]) {
   readings = sensors.filter(sensor => sensor.fault is none).map(sensor => sensor.reading)
-  values = finals.filter_map(final => final)
+  values = by_node.filter_map(value => value)
   expect values.size == readings.size
   for value in values {
     expect readings.any(reading => reading <= value) and readings.any(reading => reading >= value)
@@ -225,7 +225,7 @@ test "nobody makes up a value if nothing gets through" {
   expect simulation.cluster.unrounded_values() == [none, none, none, none]
 }
 
-test "a node's finishing time is the tick at which it first has a final value" {
+test "a node's finishing time is the tick at which it first has an unrounded value" {
   sensors = honest([1, 5, 9]) + [Sensor { reading: 13, fault: each(Fault.all) }]
   var simulation = Simulation(Plan(4, 14, 4), sensors, rough, 1)
   var times: List<Int?> = [none, none, none]
@@ -385,9 +385,9 @@ test "a node that finishes first leaves room for a later one that's already on a
   conditions = Conditions { loss: 60, repeat: 10, max_delay: 5 }
   var simulation = Simulation(Plan(4, 1.6, 0.4, step: 0.221875), sensors, conditions, 26)
   simulation.run(deadline: 105)
-  expect simulation.pump_values() == [7.321875, 7.321875, none, none] and simulation.now == 105
+  expect simulation.final_values() == [7.321875, 7.321875, none, none] and simulation.now == 105
   simulation.run(deadline: none)
-  expect simulation.pump_values() == [7.321875, 7.321875, 7.1, none]
+  expect simulation.final_values() == [7.321875, 7.321875, 7.1, none]
 }
 
 test "with a step, a run in which nothing gets through still ends at its deadline" {
@@ -395,7 +395,7 @@ test "with a step, a run in which nothing gets through still ends at its deadlin
   sensors = honest(List.filled(size, 7.25))
   var simulation = Simulation(Plan(size, 14, 0.5, step: 0.1), sensors, Conditions { loss: 100 }, 1)
   simulation.run(deadline: 50)
-  expect simulation.pump_values().all(value => value is none)
+  expect simulation.final_values().all(value => value is none)
 }
 
 type Few = Int where 1 <= it <= 30
@@ -412,17 +412,17 @@ test "at every tick, a step keeps the spec's promises, takes no value back and c
   step: Step = Amount.units(step_size * 15_000)
   var plain = Simulation(Plan(4, 1, 0.5), sensors, Conditions { loss: 60 }, seed)
   var stepped = Simulation(Plan(4, 1, 0.5, step), sensors, Conditions { loss: 60 }, seed)
-  var earlier = stepped.pump_values()
+  var earlier = stepped.final_values()
   while not plain.cluster.is_finished() {
     plain.run(deadline: plain.now + 1)
     stepped.run(deadline: plain.now)
     expect stepped.now == plain.now and stepped.network.traffic == plain.network.traffic
 
-    values = stepped.pump_values()
-    for id, final in plain.pump_values() {
-      expect (values[id] is none) == (final is none)
+    values = stepped.final_values()
+    for id, unrounded in plain.final_values() {
+      expect (values[id] is none) == (unrounded is none)
       expect earlier[id] is none or values[id] == earlier[id]
-      if final is some(value) and value.units % step.units == 0 { expect values[id] == value }
+      if unrounded is some(value) and value.units % step.units == 0 { expect values[id] == value }
     }
 
     earlier = values

@@ -1,6 +1,6 @@
-// Moves the nodes' unrounded values onto the steps that the pump is set in. Each takes the nearest
-// multiple, unless that would leave the honest readings or part two nodes by more than the
-// tolerance. If the multiple on the other side is too far for any node, none is rounded.
+// Turns the nodes' unrounded values into final ones, on the steps that the pump is set in. Each
+// takes the nearest multiple, unless that would leave the honest readings or part two nodes by more
+// than the tolerance. If the multiple on the other side is too far for any node, none is rounded.
 import ./plan { Step, Tolerance }
 import ./reading { Amount, Range, Reading }
 
