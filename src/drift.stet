@@ -4,7 +4,7 @@ import ./ballot { NodeId }
 import ./log_run { Outcome, Verdict }
 import ./reading { Amount, Range, Reading, trim }
 import ./sample_log { Sample, SampleLog }
-import ./station { Sensor }
+import ./sensor { Sensor }
 
 // How far outside the agreed range, before rounding, a reading may be.
 pub type Drift = Amount where it >= 0

@@ -2,7 +2,7 @@
 import ./ballot { max_nodes }
 import ./fault { Fault }
 import ./reading { Amount, Reading, max_reading, shown }
-import ./station { Sensor }
+import ./sensor { Sensor }
 
 pub data Mistake { message: Text }
 

@@ -4,8 +4,8 @@ import ./network { Conditions }
 import ./plan { Plan }
 import ./reading { Range }
 import ./sample_log { SampleLog }
+import ./sensor { Sensor }
 import ./simulation { Plant, Simulation, has_few_faulty, is_within_span, starting_cluster }
-import ./station { Sensor }
 import ./step { is_small_move }
 
 // An agreement has the range of the honest nodes' final values, and that of their unrounded ones.

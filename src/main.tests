@@ -1,7 +1,7 @@
 // These tests run the real main on a simulated machine.
 import server/scenarios { CommandResult, run_command, write_file }
 import ./fault { Fault }
-import ./station { Sensor }
+import ./sensor { Sensor }
 
 fn with_tool(scene: fn()) { scenarios.run(main, autostart: false, scene) }
 

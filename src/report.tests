@@ -2,7 +2,7 @@ import ./fault { Fault }
 import ./network { Conditions }
 import ./plan { Plan }
 import ./reading { Amount }
-import ./station { Sensor }
+import ./sensor { Sensor }
 
 const sensors: List<Sensor> = [
   Sensor { reading: 7 },

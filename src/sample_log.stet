@@ -6,7 +6,7 @@ import unicode
 import ./ballot { max_nodes }
 import ./input { Mistake, check_node_count, parse_sensor }
 import ./reading { Reading }
-import ./station { Sensor }
+import ./sensor { Sensor }
 
 // There's a cell for each node, which is none if it was left empty.
 pub data Sample { label: Text, cells: List<Sensor?> }

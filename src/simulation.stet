@@ -8,7 +8,8 @@ import ./network { Conditions, Envelope, Network }
 import ./node { Message }
 import ./plan { Plan }
 import ./reading { Range, Reading }
-import ./station { Sensor, Station }
+import ./sensor { Sensor }
+import ./station { Station }
 import ./step { is_multiple, is_small_move }
 
 // All that's left of one sample when the next starts. It has no nodes and no links, so they can't

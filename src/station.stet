@@ -7,9 +7,7 @@ import ./fault { Fault }
 import ./link { Link }
 import ./network { Delay, Envelope, Network }
 import ./node { Message }
-import ./reading { Reading }
-
-pub data Sensor { reading: Reading, fault: Fault? = none }
+import ./sensor { Sensor }
 
 pub type Station {
   pub readonly id: NodeId,
