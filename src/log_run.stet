@@ -1,11 +1,13 @@
 // Runs a log's samples in order, over one network.
+import ./admission { has_few_faulty, is_within_span, starting_cluster }
 import ./cluster { Refusal }
 import ./network { Conditions }
 import ./plan { Plan }
+import ./plant { Plant }
 import ./reading { Range }
 import ./sample_log { SampleLog }
 import ./sensor { Sensor }
-import ./simulation { Plant, Simulation, has_few_faulty, is_within_span, starting_cluster }
+import ./simulation { Simulation }
 import ./step { is_small_move }
 
 // An agreement has the range of the honest nodes' final values, and that of their unrounded ones.

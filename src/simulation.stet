@@ -1,33 +1,18 @@
 // Runs a cluster on one sample of the water, over the simulated network, a tick at a time.
-part proofs/crashing, proofs/draining
+part proofs/crashing, proofs/draining, proofs/samples
 
 import random
+import ./admission { has_few_faulty, is_starting_from, is_within_span, starting_cluster }
 import ./ballot { NodeId }
-import ./cluster { Cluster, Refusal, finishing_takes_a_peer }
+import ./cluster { Cluster, finishing_takes_a_peer }
 import ./network { Conditions, Envelope, Network }
 import ./node { Message }
 import ./plan { Plan }
+import ./plant { Plant }
 import ./reading { Range, Reading }
 import ./sensor { Sensor }
 import ./station { Station }
 import ./step { is_multiple, is_small_move }
-
-// All that's left of one sample when the next starts. It has no nodes and no links, so they can't
-// remember or resend anything.
-pub type Plant {
-  pub readonly network: Network,
-  pub readonly next_sample: Size = 0,
-  fault_rng: random.Rng,
-}
-  claim every envelope: Envelope {
-    if @network.carries(envelope) { envelope.sample < @next_sample }
-  }
-
-pub fn Plant.new(conditions: Conditions, seed: u64) -> Plant {
-  claim result.network.conditions == conditions
-
-  Plant { network: Network(conditions, random.stream(seed, 0)), fault_rng: random.stream(seed, 1) }
-}
 
 pub type Simulation {
   pub readonly cluster: Cluster,
@@ -125,16 +110,6 @@ pub spec fn Simulation.is_in_honest_range(self, value: Reading) -> Bool {
     and (any station in @stations { station.is_honest() and station.sensor.reading >= value })
 }
 
-pub spec fn has_few_faulty(sensors: [Sensor]) -> Bool {
-  3 * sensors.count(sensor => sensor.fault is not none) < sensors.size
-}
-
-pub spec fn is_within_span(sensors: [Sensor], plan: Plan) -> Bool {
-  every a in sensors, b in sensors {
-    a.fault is not none or b.fault is not none or a.reading - b.reading <= plan.span
-  }
-}
-
 pub fn Simulation.new(
   plan: Plan,
   sensors: [Sensor],
@@ -149,29 +124,6 @@ pub fn Simulation.new(
   claim succeeds == (has_few_faulty(sensors) and is_within_span(sensors, plan))
 
   Simulation.start(starting_cluster(plan, sensors), sensors, Plant(conditions, seed))
-}
-
-// Whether the cluster has just these sensors' readings and faults, and has yet to say anything.
-pub spec fn is_starting_from(cluster: Cluster, sensors: [Sensor]) -> Bool {
-  cluster.plan.size == sensors.size and every id, sensor in sensors {
-    cluster.nodes[id].reading == sensor.reading
-      and cluster.faulty[id] == (sensor.fault is not none)
-      and cluster.nodes[id].is_starting()
-  }
-}
-
-// This is apart from `start`, so that a sample that's refused doesn't use up the plant.
-pub fn starting_cluster(plan: Plan, sensors: [Sensor]) -> Cluster {
-  require sensors.size == plan.size
-  claim if succeeds { result.plan == plan and is_starting_from(result, sensors) }
-  claim succeeds == (has_few_faulty(sensors) and is_within_span(sensors, plan))
-  claim (fails Refusal.too_many_faulty) == not has_few_faulty(sensors)
-
-  Cluster(
-    plan,
-    sensors.map(sensor => sensor.reading),
-    sensors.map(sensor => sensor.fault is not none),
-  )
 }
 
 pub fn Simulation.start(take cluster: Cluster, sensors: [Sensor], take plant: Plant) -> Simulation {
@@ -211,8 +163,7 @@ pub fn Simulation.start(take cluster: Cluster, sensors: [Sensor], take plant: Pl
 pub fn Simulation.end(take self) -> Plant {
   claim identical(result.network, old @network)
 
-  next_sample = Size.of(@sample + 1) else panic("no log has 2^56 samples")
-  Plant { network: take @network, next_sample, fault_rng: @fault_rng }
+  Plant.after(@sample, take @network, @fault_rng)
 }
 
 fn send_first_messages(edit stations: [Station], edit cluster: Cluster, edit rng: random.Rng) {
@@ -447,21 +398,4 @@ fn Simulation.receive(edit self, envelope: Envelope) {
 
   edit station = @stations[envelope.to]
   if station.is_up(@now) { station.receive(envelope, edit @cluster, edit @fault_rng) }
-}
-
-// Nothing sent during one sample counts in another: what a node counts as a peer's voice, the peer
-// queued for it on one of this sample's links. That holds for a liar too.
-pub proof fn only_this_sample_counts(simulation: Simulation, from: NodeId, to: NodeId) {
-  require from < simulation.stations.size, to < simulation.stations.size, from != to
-  claim every message: Message {
-    if simulation.cluster.nodes[to].has_heard(from, message) {
-      simulation.stations[from].links[to].queued.has(message)
-    }
-  }
-
-  // What was heard was handed over by the link.
-  prove simulation.stations[to].hears_only_its_links(simulation.cluster)
-
-  // What was handed over was queued at its other end.
-  prove simulation.stations[from].links[to].feeds(simulation.stations[to].links[from])
 }
