@@ -233,7 +233,8 @@ pub fn Cluster.final_values(self) -> List<Reading?> {
     if first is some(a) and second is some(b) { a - b <= @plan.tolerance }
   }
 
-  step = @plan.step else return @unrounded_values()
+  values = @unrounded_values()
+  step = @plan.step else return values
   (some(readings), some(unrounded)) =
     (@honest_range(), @unrounded_range()) else panic("the honest nodes have finished")
   prove if @nearest_are_safe(step) {
@@ -251,9 +252,8 @@ pub fn Cluster.final_values(self) -> List<Reading?> {
     }
   }
 
-  multiples =
-    safe_multiples(unrounded, readings, step, @plan.tolerance) else return @unrounded_values()
-  @unrounded_values().map(entry => entry.map(value => nearest_in(multiples, value, step)))
+  multiples = safe_multiples(unrounded, readings, step, @plan.tolerance) else return values
+  values.map(entry => entry.map(value => nearest_in(multiples, value, step)))
 }
 
 pub fn Cluster.is_finished(self) -> Bool {

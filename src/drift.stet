@@ -1,10 +1,11 @@
 // Finds the sensors to inspect: those that keep reading outside what the cluster agreed on, or far
 // from the middle of a sample that it couldn't run.
 import ./ballot { NodeId }
-import ./log_run { Outcome, Verdict }
+import ./log_run { Outcome }
 import ./reading { Amount, Range, Reading, trim }
 import ./sample_log { Sample, SampleLog }
 import ./sensor { Sensor }
+import ./verdict { Verdict }
 
 // How far outside the agreed range, before rounding, a reading may be.
 pub type Drift = Amount where it >= 0

@@ -1,5 +1,4 @@
 import ./fault { Fault }
-import ./log_run { Verdict }
 import ./reading { max_reading }
 
 const agreed_on_seven: Verdict = :agreed(Range { low: 7, high: 7 }, Range { low: 7, high: 7 })

@@ -4,14 +4,11 @@ import ./cluster { Refusal }
 import ./network { Conditions }
 import ./plan { Plan }
 import ./plant { Plant }
-import ./reading { Range }
 import ./sample_log { SampleLog }
 import ./sensor { Sensor }
 import ./simulation { Simulation }
 import ./step { is_small_move }
-
-// An agreement has the range of the honest nodes' final values, and that of their unrounded ones.
-pub type Verdict = agreed(final: Range, unrounded: Range) | missed_deadline | refused(Refusal)
+import ./verdict { Verdict, verdict_of }
 
 // What came of one sample.
 pub data Outcome { verdict: Verdict, ticks: Int = 0, stale: Int = 0 }
@@ -74,18 +71,4 @@ pub fn run_log(
   }
 
   outcomes
-}
-
-pub fn verdict_of(simulation: Simulation) -> Verdict {
-  claim if simulation.all_honest_finished() {
-    result is :agreed(final, unrounded)
-      and simulation.agreement() == final
-      and simulation.cluster.unrounded_range() == unrounded
-  } else {
-    result is :missed_deadline
-  }
-
-  final = simulation.agreement() else return :missed_deadline
-  unrounded = simulation.cluster.unrounded_range() else panic("the honest nodes have finished")
-  :agreed(final, unrounded)
 }

@@ -1,6 +1,7 @@
 import ./fault { Fault }
 import ./network { Percent }
-import ./reading { Amount, Reading }
+import ./reading { Amount, Range, Reading }
+import ./verdict { agreement }
 
 const rough = Conditions { loss: 30, repeat: 20, max_delay: 5 }
 
@@ -60,7 +61,7 @@ test "the first sample runs as it would alone" (fault: Fault, seed: u64) {
   sensors = SampleLog.parse("t,A,B,C,D\nnow,{line}").samples[0].sensors()
   var alone = Simulation(Plan(4, 14, 0.5), sensors, rough, seed)
   alone.run(deadline: 100_000)
-  range = alone.agreement() else panic("the nodes agree in time")
+  range = agreement(alone) else panic("the nodes agree in time")
   expect run_lines([line, "7,7,7,7"], rough, seed)[0]
     == Outcome { verdict: :agreed(range, range), ticks: alone.now, stale: 0 }
 }

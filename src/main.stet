@@ -19,6 +19,7 @@ import ./reading { shown }
 import ./report { log_report, report }
 import ./sample_log { SampleLog }
 import ./simulation { Simulation }
+import ./verdict { agreement }
 
 // Simulates water sensors that agree on a reading, though some of them lie. Give one reading for
 // each node. To make a node faulty, add :dead, :crash, :stuck, :two-faced, :parrot or :babble to
@@ -157,5 +158,5 @@ fn main() -> u8 {
   var simulation = set_up(options) catch mistake { return refuse(mistake) }
   simulation.run(options.deadline)
   for line in report(simulation).lines() { Console.print(line) }
-  if simulation.agreement() is not none { 0 } else { 1 }
+  if agreement(simulation) is not none { 0 } else { 1 }
 }

@@ -4,16 +4,17 @@ import unicode
 import ./ballot { max_faulty }
 import ./cluster { Cluster }
 import ./drift { Drift, Spell, find_spells }
-import ./log_run { Outcome, Verdict, verdict_of }
+import ./log_run { Outcome }
 import ./network { Traffic }
 import ./plan { Plan }
 import ./reading { Range, shown }
 import ./sample_log { SampleLog }
 import ./simulation { Simulation }
 import ./station { Station }
+import ./verdict { Verdict, final_values, verdict_of }
 
 pub fn report(simulation: Simulation) -> Text {
-  claim result.ends_with(verdict(simulation))
+  claim result.ends_with(verdict_line(simulation))
 
   details = [
     heading(simulation),
@@ -21,7 +22,7 @@ pub fn report(simulation: Simulation) -> Text {
     nodes(simulation),
     traffic(simulation),
   ]
-  details.join("\n") + "\n" + verdict(simulation)
+  details.join("\n") + "\n" + verdict_line(simulation)
 }
 
 fn heading(simulation: Simulation) -> Text {
@@ -56,7 +57,7 @@ fn progress(cluster: Cluster) -> Text {
 
 fn nodes(simulation: Simulation) -> Text {
   var rows: List<List<Text>> = [["node", "reading", "final", "status"]]
-  for id, final in simulation.final_values() {
+  for id, final in final_values(simulation) {
     station = simulation.stations[id]
     rows.push([
       "{id + 1}",
@@ -84,7 +85,7 @@ fn traffic(simulation: Simulation) -> Text {
     + "{lost.with_commas()} lost, {repeated.with_commas()} repeated."
 }
 
-fn verdict(simulation: Simulation) -> Text {
+fn verdict_line(simulation: Simulation) -> Text {
   claim result.starts_with("Agreed") == simulation.all_honest_finished()
   claim simulation.all_honest_finished() or result.ends_with("Do not dose.\n")
 

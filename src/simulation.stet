@@ -9,10 +9,8 @@ import ./network { Conditions, Envelope, Network }
 import ./node { Message }
 import ./plan { Plan }
 import ./plant { Plant }
-import ./reading { Range, Reading }
 import ./sensor { Sensor }
 import ./station { Station }
-import ./step { is_multiple, is_small_move }
 
 pub type Simulation {
   pub readonly cluster: Cluster,
@@ -97,17 +95,6 @@ pub spec fn Simulation.honest_links_are_drained(self) -> Bool {
   every from, station in @stations, to, link in station.links {
     if from != to and station.is_honest() and @stations[to].is_honest() { link.is_drained() }
   }
-}
-
-pub spec fn Simulation.is_honest_final(self, value: Reading) -> Bool {
-  @all_honest_finished() and any id, station in @stations {
-    station.is_honest() and @cluster.final_values()[id] == value
-  }
-}
-
-pub spec fn Simulation.is_in_honest_range(self, value: Reading) -> Bool {
-  (any station in @stations { station.is_honest() and station.sensor.reading <= value })
-    and (any station in @stations { station.is_honest() and station.sensor.reading >= value })
 }
 
 pub fn Simulation.new(
@@ -218,122 +205,6 @@ pub fn Simulation.run(edit self, deadline: Int?) {
     @receive_packets()
     @note_who_finished()
   }
-}
-
-// Each node's final value, or none for one that's faulty or hasn't finished.
-pub fn Simulation.final_values(self) -> List<Reading?> {
-  claim result.size == @stations.size
-  claim every id, final in result {
-    (final is not none)
-      == (@stations[id].is_honest() and @cluster.nodes[id].unrounded_value() is not none)
-  }
-
-  // Even if the deadline came first, each is safe to dose by.
-  claim every final in result {
-    if final is some(value) { @is_in_honest_range(value) }
-  }
-
-  claim every first in result, second in result {
-    if first is some(a) and second is some(b) { a - b <= @cluster.plan.tolerance }
-  }
-
-  // None is far from its node's unrounded value, and a multiple stays as it is.
-  claim every id, final in result {
-    if final is some(value) and @cluster.nodes[id].unrounded_value() is some(unrounded) {
-      is_small_move(unrounded, value, @cluster.plan.step, @cluster.plan.tolerance)
-        and if @cluster.plan.step is not some(step) or is_multiple(unrounded, step) {
-          value == unrounded
-        }
-    }
-  }
-
-  claim if @all_honest_finished() { result == @cluster.final_values() }
-
-  prove every id, node in @cluster.nodes {
-    node.reading == @stations[id].sensor.reading
-      and @cluster.faulty[id] != @stations[id].is_honest()
-  }
-
-  if @cluster.is_finished() { return @cluster.final_values() }
-  unrounded = @cluster.unrounded_values()
-  if @cluster.plan.step is none or unrounded.all(value => value is none) { return unrounded }
-
-  // A node can't take its value back, so it has to leave room for those that finish later. A copy
-  // of the run shows where they will. It does end, since packets got through to the first node.
-  var rest = copy self
-  rest.run(deadline: none)
-  values = rest.cluster.final_values()
-  prove every id, node in rest.cluster.nodes {
-    node.reading == @stations[id].sensor.reading
-      and rest.cluster.faulty[id] != @stations[id].is_honest()
-      and (unrounded[id] is none or node.unrounded_value() == unrounded[id])
-  }
-
-  List.filled_by(unrounded.size, id => if unrounded[id] is none { none } else { values[id] })
-}
-
-// The range of the honest nodes' final values, once they all have one.
-pub fn Simulation.agreement(self) -> Range? {
-  claim never panics
-  claim (result is not none) == @all_honest_finished()
-
-  // There's always agreement, unless a link between honest nodes still has a message to resend.
-  claim if @honest_links_are_drained() { result is not none }
-
-  // Every node that was meant to crash did so at an earlier tick.
-  claim if result is not none { @all_crashed_by(@now - 1) }
-
-  // It's just wide enough for their final values.
-  claim if result is some(range) {
-    @is_honest_final(range.low) and @is_honest_final(range.high) and every value: Reading {
-      if @is_honest_final(value) { range.has(value) }
-    }
-  }
-
-  // It's safe to dose by.
-  claim if result is some(range) {
-    range.high - range.low <= @cluster.plan.tolerance
-      and @is_in_honest_range(range.low)
-      and @is_in_honest_range(range.high)
-  }
-
-  // The step hasn't moved either end far.
-  spec plan = @cluster.plan
-  claim if result is some(range) {
-    @cluster.unrounded_range() is some(unrounded)
-      and is_small_move(unrounded.low, range.low, plan.step, plan.tolerance)
-      and is_small_move(unrounded.high, range.high, plan.step, plan.tolerance)
-  }
-
-  prove if @honest_links_are_drained() { @cluster.is_caught_up() } by {
-    drained_links_catch_up(self)
-  }
-
-  if not @cluster.is_finished() { return none }
-  proof crashes_come_first(self)
-  finals = @cluster.final_values()
-  values = finals.filter_map(final => final)
-  prove any id, is_faulty in @cluster.faulty { not is_faulty and finals[id] is not none }
-  (some(low), some(high)) = (values.min(), values.max()) else panic("most nodes are honest")
-  prove finals.has(low) and finals.has(high)
-  prove every id, node in @cluster.nodes {
-    node.reading == @stations[id].sensor.reading
-      and @cluster.faulty[id] != @stations[id].is_honest()
-  }
-
-  prove every id, final in finals {
-    if final is some(value) { @stations[id].is_honest() and @is_honest_final(value) }
-  }
-
-  prove every id, node in @cluster.nodes {
-    @cluster.faulty[id]
-      or (node.value_after(plan.rounds) is some(unrounded)
-        and finals[id] is some(value)
-        and low <= value <= high
-        and is_small_move(unrounded, value, plan.step, plan.tolerance))
-  }
-
-  Range { low, high }
 }
 
 fn Simulation.note_who_finished(edit self) {

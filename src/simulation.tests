@@ -3,6 +3,7 @@ import ./network { Percent }
 import ./plan { Step }
 import ./reading { Amount, Reading, max_reading }
 import ./round { Topic }
+import ./verdict { agreement, final_values }
 
 const rough = Conditions { loss: 30, repeat: 20, max_delay: 5 }
 
@@ -290,7 +291,7 @@ test "every crash node gets to speak, and then stops before the run agrees" (
     for envelope in tapped.tap_tick() { last_heard[envelope.from] = tick }
   }
 
-  expect simulation.agreement() is not none
+  expect agreement(simulation) is not none
   for station in simulation.stations.filter(station => station.sensor.fault == :crash) {
     crash = station.crashes_at else panic("this node crashes")
     expect 0 < crash < simulation.now and tapped.stations[station.id].crashes_at == crash
@@ -385,9 +386,9 @@ test "a node that finishes first leaves room for a later one that's already on a
   conditions = Conditions { loss: 60, repeat: 10, max_delay: 5 }
   var simulation = Simulation(Plan(4, 1.6, 0.4, step: 0.221875), sensors, conditions, 26)
   simulation.run(deadline: 105)
-  expect simulation.final_values() == [7.321875, 7.321875, none, none] and simulation.now == 105
+  expect final_values(simulation) == [7.321875, 7.321875, none, none] and simulation.now == 105
   simulation.run(deadline: none)
-  expect simulation.final_values() == [7.321875, 7.321875, 7.1, none]
+  expect final_values(simulation) == [7.321875, 7.321875, 7.1, none]
 }
 
 test "with a step, a run in which nothing gets through still ends at its deadline" {
@@ -395,7 +396,7 @@ test "with a step, a run in which nothing gets through still ends at its deadlin
   sensors = honest(List.filled(size, 7.25))
   var simulation = Simulation(Plan(size, 14, 0.5, step: 0.1), sensors, Conditions { loss: 100 }, 1)
   simulation.run(deadline: 50)
-  expect simulation.final_values().all(value => value is none)
+  expect final_values(simulation).all(value => value is none)
 }
 
 type Few = Int where 1 <= it <= 30
@@ -412,14 +413,14 @@ test "at every tick, a step keeps the spec's promises, takes no value back and c
   step: Step = Amount.units(step_size * 15_000)
   var plain = Simulation(Plan(4, 1, 0.5), sensors, Conditions { loss: 60 }, seed)
   var stepped = Simulation(Plan(4, 1, 0.5, step), sensors, Conditions { loss: 60 }, seed)
-  var earlier = stepped.final_values()
+  var earlier = final_values(stepped)
   while not plain.cluster.is_finished() {
     plain.run(deadline: plain.now + 1)
     stepped.run(deadline: plain.now)
     expect stepped.now == plain.now and stepped.network.traffic == plain.network.traffic
 
-    values = stepped.final_values()
-    for id, unrounded in plain.final_values() {
+    values = final_values(stepped)
+    for id, unrounded in final_values(plain) {
       expect (values[id] is none) == (unrounded is none)
       expect earlier[id] is none or values[id] == earlier[id]
       if unrounded is some(value) and value.units % step.units == 0 { expect values[id] == value }

@@ -20,10 +20,10 @@ proof fn estimate_was_given(simulation: Simulation, envelope: Envelope) {
   claim if simulation.brings_last_estimate(envelope) { simulation.cluster.is_closing() }
 }
 
-proof fn crashes_come_first(simulation: Simulation) {
-  require simulation.all_honest_finished()
-  claim simulation.all_crashed_by(simulation.now - 1)
+pub proof fn crashes_come_first(simulation: Simulation) {
+  claim if simulation.all_honest_finished() { simulation.all_crashed_by(simulation.now - 1) }
 
+  if not simulation.all_honest_finished() { return }
   Simulation { cluster, stations, .. } = simulation
   if cluster.plan.size < 4 {
     prove every id, station in stations { not cluster.faulty[id] and station.is_honest() }

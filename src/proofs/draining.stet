@@ -2,10 +2,10 @@
 part of simulation
 
 // What a node says is queued, what's acknowledged was handed over, and what's handed over is heard.
-proof fn drained_links_catch_up(simulation: Simulation) {
-  require simulation.honest_links_are_drained()
-  claim simulation.cluster.is_caught_up()
+pub proof fn drained_links_catch_up(simulation: Simulation) {
+  claim if simulation.honest_links_are_drained() { simulation.cluster.is_caught_up() }
 
+  if not simulation.honest_links_are_drained() { return }
   Simulation { cluster, stations, .. } = simulation
   prove every listener in 0..stations.size, speaker in 0..stations.size, message: Message {
     if stations[listener].is_honest()
