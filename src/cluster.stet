@@ -274,25 +274,6 @@ pub fn Cluster.is_finished(self) -> Bool {
   true
 }
 
-// Whether this is an honest node's estimate for the last round.
-pub spec fn Cluster.is_last_estimate(self, speaker: Int, message: Message) -> Bool {
-  is_honest(@faulty, speaker) and message.round == @plan.rounds - 1 and message.topic is :estimate
-}
-
-// Whether any honest node has given its estimate for the last round. With four nodes or more, none
-// can finish until one of those has reached it from a peer.
-pub fn Cluster.is_closing(self) -> Bool {
-  claim every id, node in @nodes, message: Message {
-    if @is_last_estimate(id, message) and node.has_said(message) { result }
-  }
-
-  for id, node in @nodes {
-    if not @faulty[id] and node.rounds[@plan.rounds - 1].estimate is not none { return true }
-  }
-
-  false
-}
-
 // The range of the honest starting readings.
 pub fn Cluster.honest_range(self) -> Range? { @range_after(0) }
 

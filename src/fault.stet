@@ -25,7 +25,7 @@ pub fn Fault.distort(
   edit rng: random.Rng,
 ) -> List<Message> {
   match self {
-    :dead | :crash => [honest]  // The simulation stops these from sending.
+    :dead | :crash => [honest]  // crashes.stet says when these stop sending.
     :stuck => [if honest.topic is :value { Message { ..honest, value: reading } } else { honest }]
     :two_faced => [
       Message { ..honest, value: if to % 2 == 0 { -max_reading } else { max_reading } },

@@ -1,11 +1,12 @@
 // Runs a cluster on one sample of the water, over the simulated network, a tick at a time.
-part proofs/crashing, proofs/draining, proofs/samples
+part crashes, proofs/crashing, proofs/draining, proofs/samples
 
 import random
 import ./admission { has_few_faulty, is_starting_from, is_within_span, starting_cluster }
 import ./ballot { NodeId }
-import ./cluster { Cluster, finishing_takes_a_peer }
-import ./network { Conditions, Envelope, Network }
+import ./cluster { Cluster, honest_among, is_honest }
+import ./fault { Fault }
+import ./network { Conditions, Delay, Envelope, Network }
 import ./node { Message }
 import ./plan { Plan }
 import ./plant { Plant }
@@ -84,12 +85,6 @@ pub spec fn Simulation.all_honest_finished(self) -> Bool {
   }
 }
 
-pub spec fn Simulation.all_crashed_by(self, tick: Int) -> Bool {
-  every station in @stations {
-    if station.sensor.fault == :crash { station.crashes_at is some(crash) and crash <= tick }
-  }
-}
-
 // Whether all that the honest nodes have queued for each other has been acknowledged.
 pub spec fn Simulation.honest_links_are_drained(self) -> Bool {
   every from, station in @stations, to, link in station.links {
@@ -137,7 +132,8 @@ pub fn Simulation.start(take cluster: Cluster, sensors: [Sensor], take plant: Pl
         and station.is_unused()
     }
 
-    stations.push(Station(id, sensor, sensors.size, max_delay, edit fault_rng))
+    crashes_at = draw_crash_tick(sensor.fault, max_delay, edit fault_rng)
+    stations.push(Station(id, sensor, sensors.size, max_delay, crashes_at))
   }
 
   send_first_messages(edit stations, edit cluster, edit fault_rng)
@@ -198,7 +194,7 @@ pub fn Simulation.run(edit self, deadline: Int?) {
   while not @cluster.is_finished() {
     invariant @continues(old self)
 
-    @crash_if_closing()
+    @bring_crashes_forward()  // A crash on the deadline's own tick still happens.
     if deadline is some(last) and @now >= last { return }
     @send_packets()
     @now += 1
@@ -213,13 +209,6 @@ fn Simulation.note_who_finished(edit self) {
   for edit station in @stations { station.note_if_finished(@cluster, @now) }
 }
 
-fn Simulation.crash_if_closing(edit self) {
-  claim @continues(old self) and @now == old @now
-  claim if @cluster.is_closing() { @all_crashed_by(@now) }
-
-  for edit station in @stations { station.crash_if_closing(@cluster, @now) }
-}
-
 fn Simulation.send_packets(edit self) {
   claim @continues(old self) and @now == old @now
 
@@ -229,12 +218,12 @@ fn Simulation.send_packets(edit self) {
 }
 
 fn Simulation.receive_packets(edit self) {
-  proved require if @cluster.is_closing() { @all_crashed_by(@now - 1) }
+  proved require if is_last_estimate_given(@cluster) { @all_crashed_by(@now - 1) }
   claim @continues(old self) and @now == old @now
 
   arriving = @network.tick()
   prove every envelope in arriving {
-    if @brings_last_estimate(envelope) { @cluster.is_closing() }
+    if @brings_last_estimate(envelope) { is_last_estimate_given(@cluster) }
   } by {
     estimate_was_given(self, envelope)
   }

@@ -3,7 +3,6 @@
 import random
 import ./ballot { ClusterSize, NodeId, max_nodes }
 import ./cluster { Cluster }
-import ./fault { Fault }
 import ./link { Link }
 import ./network { Delay, Envelope, Network }
 import ./node { Message }
@@ -12,7 +11,7 @@ import ./sensor { Sensor }
 pub type Station {
   pub readonly id: NodeId,
   pub readonly sensor: Sensor,
-  pub readonly crashes_at: Int?,
+  pub readonly crashes_at: Int?,  // crashes.stet has the rule for this.
   pub readonly finished_at: Int? = none,
   pub readonly links: List<Link>,  // There's one for each node, but a station doesn't use its own.
 }
@@ -91,26 +90,16 @@ pub fn Station.new(
   sensor: Sensor,
   size: ClusterSize,
   max_delay: Delay,
-  edit rng: random.Rng,
+  crashes_at: Int?,
 ) -> Station {
   require id < size
+  proved require if sensor.fault is none { crashes_at is none }
   claim result.id == id and result.sensor == sensor and result.links.size == size
   claim result.is_unused()
 
   // A packet has room for two rounds of a node's messages, and an answer has time to come back.
   link = Link(window: 4 * (size + 1), resend_after: 2 * max_delay + 1)
-
-  crashes_at = crash_time(sensor.fault, max_delay, edit rng)
   Station { id, sensor, crashes_at, links: List.filled(size, link) }
-}
-
-// A crash comes in the first round or two, while the nodes still disagree and it can do harm.
-fn crash_time(fault: Fault?, max_delay: Delay, edit rng: random.Rng) -> Int? {
-  match try fault {
-    :dead => 0
-    :crash => rng.between(1, 4 * max_delay)
-    :stuck | :two_faced | :parrot | :babble => none
-  }
 }
 
 pub fn Station.is_up(self, now: Int) -> Bool {
@@ -119,9 +108,10 @@ pub fn Station.is_up(self, now: Int) -> Bool {
   @crashes_at is not some(tick) or now < tick
 }
 
-// A short run could end before the tick that was drawn, so this brings the crash forward.
-pub fn Station.crash_if_closing(edit self, cluster: Cluster, now: Int) {
-  if @sensor.fault == :crash and @is_up(now) and cluster.is_closing() { @crashes_at = now }
+pub fn Station.crash(edit self, now: Int) {
+  proved require not @is_honest() and @is_up(now)
+
+  @crashes_at = now
 }
 
 pub fn Station.note_if_finished(edit self, cluster: Cluster, now: Int) {

@@ -2,7 +2,7 @@
 part of cluster
 
 // Finds an honest node whose item passes, given that more pass than there are faulty nodes.
-spec fn honest_among<T: Exact>(items: [T], faulty: [Bool], passes: fn(T) -> Bool) -> Int {
+pub spec fn honest_among<T: Exact>(items: [T], faulty: [Bool], passes: fn(T) -> Bool) -> Int {
   claim if items.size == faulty.size
       and items.count(passes) > faulty.count(is_faulty => is_faulty) {
     is_honest(faulty, result) and passes(items[result])

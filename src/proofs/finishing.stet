@@ -229,25 +229,3 @@ proof fn gets_through(cluster: Cluster, rounds: Size) {
     }
   }
 }
-
-// A node that has finished has a quorum of last estimates. With four nodes or more, that's more
-// than its own and the faulty ones'.
-pub proof fn finishing_takes_a_peer(cluster: Cluster, id: NodeId) {
-  require id < cluster.nodes.size, cluster.plan.size >= 4
-  require cluster.nodes[id].unrounded_value() is not none
-  claim any peer: Int, message: Message {
-    peer != id
-      and cluster.is_last_estimate(peer, message)
-      and cluster.nodes[id].has_heard(peer, message)
-  }
-
-  round = cluster.plan.rounds - 1
-  if cluster.nodes[id].rounds[round].outcome is some(range) {
-    votes = cluster.nodes[id].rounds[round].estimates.votes
-    others = votes.with_item_at(id, none)
-    peer = honest_among(others, cluster.faulty, vote => vote is some(value) and range.has(value))
-    if votes[peer] is some(value) {
-      prove cluster.nodes[id].has_heard(peer, Message { round, topic: :estimate, value })
-    }
-  }
-}
