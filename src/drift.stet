@@ -1,5 +1,9 @@
-// Finds the sensors to inspect: those that keep reading outside what the cluster agreed on, or far
-// from the middle of a sample that it couldn't run.
+// Finds the sensors to inspect: those that keep reading far from their samples' baselines.
+//
+// A sample's baseline is the range that it agreed on, before rounding. One that isn't run has no
+// such range, so the middle of its readings stands in. One that missed the deadline isn't judged.
+part proofs/middle
+
 import ./ballot { NodeId }
 import ./log_run { Outcome }
 import ./reading { Amount, Range, Reading, trim }
@@ -7,7 +11,7 @@ import ./sample_log { Sample, SampleLog }
 import ./sensor { Sensor }
 import ./verdict { Verdict }
 
-// How far outside the agreed range, before rounding, a reading may be.
+// How far outside its sample's baseline a reading may be.
 pub type Drift = Amount where it >= 0
 
 const shortest_spell = 3
@@ -16,14 +20,14 @@ const shortest_spell = 3
 // `last` are positions in the log.
 pub data Spell { node: NodeId, first: Size, last: Size, count: Int }
 
-fn is_off(cell: Sensor?, agreed: Range, drift: Drift) -> Bool {
+fn is_off(cell: Sensor?, baseline: Range, drift: Drift) -> Bool {
   claim result
     == (cell is not some(sensor)
-      or sensor.reading.units < agreed.low.units - drift.units
-      or sensor.reading.units > agreed.high.units + drift.units)
+      or sensor.reading.units < baseline.low.units - drift.units
+      or sensor.reading.units > baseline.high.units + drift.units)
 
   sensor = cell else return true
-  agreed.low - sensor.reading > drift or sensor.reading - agreed.high > drift
+  baseline.low - sensor.reading > drift or sensor.reading - baseline.high > drift
 }
 
 // Whether most of the readings are more than the drift below this one, or most are that far above.
@@ -37,38 +41,36 @@ spec fn is_off_in(sample: Sample, cell: Sensor?, verdict: Verdict, drift: Drift)
   cell is not some(sensor) or stands_apart(sensor.reading, sample.readings(), drift)
 }
 
-// Says of each node whether it's off in this sample.
-fn nodes_off(sample: Sample, verdict: Verdict, drift: Drift) -> List<Bool> {
-  claim result.size == sample.cells.size
-  claim every node, cell in sample.cells { result[node] == is_off_in(sample, cell, verdict, drift) }
+// The middle reading, or the range between the middle two. Returns none if there are no readings.
+fn middle_of(readings: [Reading]) -> Range? {
+  claim (result is none) == readings.is_empty()
+  claim if result is some(middle) { is_middle(middle, readings) }
 
-  if verdict is :agreed(_, unrounded) {
-    return sample.cells.map(cell => is_off(cell, unrounded, drift))
+  if readings.is_empty() { return none }
+
+  // Dropping this many from each end leaves one reading of an odd number, and two of an even one.
+  trim(readings, (readings.size - 1) / 2)
+}
+
+// Returns none if every cell is empty.
+fn baseline_of(sample: Sample, verdict: Verdict) -> Range? {
+  proved require verdict is not :missed_deadline
+
+  if verdict is :agreed(_, unrounded) { unrounded } else { middle_of(sample.readings()) }
+}
+
+// Says of each node whether it's off in this sample, or returns none if the sample isn't judged.
+fn nodes_off(sample: Sample, verdict: Verdict, drift: Drift) -> List<Bool>? {
+  claim (result is none) == (verdict is :missed_deadline)
+  claim if result is some(off) {
+    off.size == sample.cells.size
+      and every node, cell in sample.cells { off[node] == is_off_in(sample, cell, verdict, drift) }
   }
 
-  readings = sample.readings()
-  if readings.is_empty() { return List.filled(sample.cells.size, true) }
-  middle = trim(readings, (readings.size - 1) / 2)
-  prove every value: Reading {
-    stands_apart(value, readings, drift)
-      == (value - middle.high > drift or middle.low - value > drift)
-  } by {
-    spec below = readings.count(other => value - other > drift)
-    spec above = readings.count(other => other - value > drift)
-    prove if value - middle.high > drift {
-      below >= readings.count(other => other <= middle.high)
-    } else {
-      below <= readings.count(other => other < middle.high)
-    }
-
-    prove if middle.low - value > drift {
-      above >= readings.count(other => other >= middle.low)
-    } else {
-      above <= readings.count(other => other > middle.low)
-    }
-  }
-
-  sample.cells.map(cell => is_off(cell, middle, drift))
+  if verdict is :missed_deadline { return none }
+  baseline = baseline_of(sample, verdict)
+  proof far_from_middle_stands_apart(sample.readings(), baseline, drift)
+  sample.cells.map(cell => baseline is not some(range) or is_off(cell, range, drift))
 }
 
 // Whether the spell has its node off in each of its samples, and counts them. One that missed the
@@ -99,7 +101,7 @@ pub fn find_spells(log: SampleLog, outcomes: [Outcome], drift: Drift) -> List<Sp
   var spells = List<Spell>()
   for node in 0..log.names.size {
     var was_off = false
-    for at, outcome in outcomes {
+    for at in 0..outcomes.size {
       invariant every spell in spells { spell.is_borne_out(log, outcomes, drift) }
       invariant if was_off {
         spells.last() is some(open)
@@ -108,8 +110,8 @@ pub fn find_spells(log: SampleLog, outcomes: [Outcome], drift: Drift) -> List<Sp
           and every passed in open.last + 1..at { outcomes[passed].missed_deadline() }
       }
 
-      if outcome.missed_deadline() { continue }
-      is_now_off = off[at][node]
+      judged = off[at] else continue
+      is_now_off = judged[node]
       if is_now_off and was_off {
         edit spell = spells[spells.size - 1]
         spell.last = at

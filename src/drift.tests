@@ -5,9 +5,9 @@ const agreed_on_seven: Verdict = :agreed(Range { low: 7, high: 7 }, Range { low:
 
 test "a reading is off only if it's more than the drift outside the range, whatever its fault" {
   fault = each([none] + Fault.all.map(fault => some(fault)))
-  agreed = Range { low: 7, high: 8 }
-  expect is_off(Sensor { reading: each(6.499999, 8.500001), fault }, agreed, 0.5)
-  expect not is_off(Sensor { reading: each(6.5, 7.5, 8.5), fault }, agreed, 0.5)
+  baseline = Range { low: 7, high: 8 }
+  expect is_off(Sensor { reading: each(6.499999, 8.500001), fault }, baseline, 0.5)
+  expect not is_off(Sensor { reading: each(6.5, 7.5, 8.5), fault }, baseline, 0.5)
 }
 
 test "an empty reading is always off, and the widest drift doesn't overflow" {
