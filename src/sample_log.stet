@@ -35,35 +35,58 @@ pub fn Sample.readings(self) -> List<Reading> {
   @cells.filter_map(cell => cell?.reading)
 }
 
+// Fails with the first bad line.
 pub fn SampleLog.parse(contents: [u8]) -> SampleLog {
-  var title = "", names = List<Text>(), samples = List<Sample>()
-  for index, bytes in contents.split('\n').list() {
-    {
-      line = bytes.utf8() else fail Mistake { message: "the text isn't UTF-8" }
-      if line.is_blank() { continue }
-      (first, cells) = split_cells(line)
-      if names.is_empty() {
-        title = as_title(first)
-        names = parse_names(cells)
-      } else if as_title(first) == title and cells.map(cell => copy cell) == names {
-        fail Mistake { message: "this repeats the line of names" }
-      } else {
-        samples.push(parse_sample(first, cells, names.size))
-      }
-    } catch mistake {
-      fail Mistake { message: "line {index + 1}: {mistake.message}" }
-    }
-  }
+  no_samples = Mistake { message: "the log has no samples" }
+  lines = nonblank_lines(contents)
+  first = lines.first() else fail no_samples
+  header = parse_header(first) catch mistake { fail first.locate(mistake) }
+  samples = lines[1..].map(line => {
+    parse_sample(line, header) catch mistake { fail line.locate(mistake) }
+  })
 
-  if samples.is_empty() { fail Mistake { message: "the log has no samples" } }
-  SampleLog { names, samples }
+  if samples.is_empty() { fail no_samples }
+  SampleLog { names: header.names, samples }
 }
 
-// Returns a line's first cell, and then the nodes' cells. Trimming also drops a Windows line's CR.
-fn split_cells(line: Str) -> (Str, List<Str>) {
-  (first, rest) = line.cut(',')
+// The text is none if it isn't UTF-8. That's only reported when the line's turn comes, since an
+// earlier line may be bad too.
+data Line { number: Int, text: Str? }
+
+fn nonblank_lines(contents: [u8]) -> List<Line> {
+  var lines = List<Line>(), number = 0
+  for bytes in contents.split('\n') {
+    number += 1
+    text = bytes.utf8()
+    if text is some(decoded) and decoded.is_blank() { continue }
+    lines.push(Line { number, text })
+  }
+
+  lines
+}
+
+fn Line.locate(self, mistake: Mistake) -> Mistake {
+  Mistake { message: "line {@number}: {mistake.message}" }
+}
+
+// Returns the first cell, and then the nodes' cells. Trimming also drops a Windows line's CR.
+fn Line.cells(self) -> (Str, List<Str>) {
+  text = @text else fail Mistake { message: "the text isn't UTF-8" }
+  (first, rest) = text.cut(',')
   cells = rest else return (unicode.trim(first), [])
   (unicode.trim(first), cells.split(',').map(cell => unicode.trim(cell)))
+}
+
+// The log's first line.
+data Header { title: Text, names: List<Text> }
+
+fn parse_header(line: Line) -> Header {
+  (first, cells) = line.cells()
+  Header { title: as_title(first), names: parse_names(cells) }
+}
+
+fn Header.is_repeated_by(self, first: Str, cells: [Str]) -> Bool {
+  as_title(first) == @title and cells.map(cell => copy cell) == @names
 }
 
 // Of two logs that were joined together, only one may have begun with a byte-order mark.
@@ -93,10 +116,15 @@ fn is_sensor(word: Str) -> Bool {
   true
 }
 
-fn parse_sample(label: Str, words: [Str], node_count: Size) -> Sample {
-  if words.size != node_count {
+fn parse_sample(line: Line, header: Header) -> Sample {
+  (label, words) = line.cells()
+  if header.is_repeated_by(label, words) {
+    fail Mistake { message: "this repeats the line of names" }
+  }
+
+  if words.size != header.names.size {
     fail Mistake {
-      message: "a sample needs {(node_count + 1).with_commas()} cells, "
+      message: "a sample needs {(header.names.size + 1).with_commas()} cells, "
         + "and this has {(words.size + 1).with_commas()}",
     }
   }
