@@ -1,4 +1,5 @@
 import ./fault { Fault }
+import ./helpers { log_text }
 import ./reading { max_reading }
 
 const agreed_on_seven: Verdict = :agreed(Range { low: 7, high: 7 }, Range { low: 7, high: 7 })
@@ -20,14 +21,9 @@ test "an empty reading is always off, and the widest drift doesn't overflow" {
 // Each node has a letter for each sample, which is x if it's off. `verdicts` has ? for a sample
 // that missed its deadline, and ! for one that wasn't run.
 fn spells_in(verdicts: Str, nodes: [Str]) -> List<Spell> {
-  var text = "time"
-  for node in 0..nodes.size { text.add(",{node}") }
-  for at in 0..verdicts.size {
-    text.add("\nnow")
-    for marks in nodes {
-      text.add(if marks[at] == 'x' { ",9" } else { ",7" })
-    }
-  }
+  rows = List.filled_by(verdicts.size, at => {
+    nodes.map(marks => if marks[at] == 'x' { "9" } else { "7" }).join(",")
+  })
 
   outcomes = verdicts.bytes.map(mark => Outcome {
     verdict: match mark {
@@ -37,7 +33,7 @@ fn spells_in(verdicts: Str, nodes: [Str]) -> List<Spell> {
     },
   })
 
-  find_spells(SampleLog.parse(text), outcomes, 1)
+  find_spells(SampleLog.parse(log_text(rows)), outcomes, 1)
 }
 
 test "samples that miss the deadline neither count in a spell nor end it" {
@@ -97,10 +93,9 @@ fn is_outvoted(level: Level, cells: [Level?]) -> Bool {
 test "every sensor that stays off is named, whatever came of its samples" (
   samples: [(Mark, [Level?; 5]); 10],
 ) {
-  var text = "time,A,B,C,D,E"
-  for (_, cells) in samples {
-    text.add("\nnow," + cells.map(cell => cell.map(level => "{level}") else "").join(","))
-  }
+  rows = samples.map(((_, cells)) => {
+    cells.map(cell => cell.map(level => "{level}") else "").join(",")
+  })
 
   verdicts: [Verdict; 4] = [
     :refused(:too_many_faulty),
@@ -124,5 +119,5 @@ test "every sensor that stays off is named, whatever came of its samples" (
     expected += stretches(node, counted, off)
   }
 
-  expect find_spells(SampleLog.parse(text), outcomes, 1) == expected
+  expect find_spells(SampleLog.parse(log_text(rows)), outcomes, 1) == expected
 }

@@ -34,14 +34,14 @@ test "a packet that no honest peer could send is ignored" {
 type Side = Int where 0 <= it <= 1
 
 // `deliver` picks any packet that the side has ever sent, so the rest are lost, late or repeated.
-type Step = queue(Side) | tick(Side) | deliver(Side, u8)
+type Action = queue(Side) | tick(Side) | deliver(Side, u8)
 
-test "each side gets the other's messages once and in order" (steps: List<Step>) {
+test "each side gets the other's messages once and in order" (actions: List<Action>) {
   var links = List.filled(2, Link(2, resend_after: 2))
   var packets = List.filled(2, List<Packet>())
   var queued = List.filled(2, List<Message>()), arrived = List.filled(2, List<Message>())
-  for step in steps {
-    match step {
+  for action in actions {
+    match action {
       :queue(side) => {
         message = numbered(2 * queued[side].size + side)
         queued[side].push(message)
@@ -55,7 +55,7 @@ test "each side gets the other's messages once and in order" (steps: List<Step>)
   }
 
   // From here on, every packet gets through.
-  for _ in 0..steps.size + 2 {
+  for _ in 0..actions.size + 2 {
     for side in 0..2 {
       if links[side].tick() is some(packet) { arrived[side] += links[1 - side].receive(packet) }
     }

@@ -1,6 +1,8 @@
 // These tests run the real main on a simulated machine.
 import server/scenarios { CommandResult, run_command, write_file }
 import ./fault { Fault }
+import ./helpers { cell_text, log_text }
+import ./reading { Amount }
 import ./sensor { Sensor }
 
 fn with_tool(scene: fn()) { scenarios.run(main, autostart: false, scene) }
@@ -254,9 +256,9 @@ test "a log's first sample is the README's run" with scenarios {
 test "one sample without agreement, wherever it is, makes the exit code 1" with scenarios {
   with_tool(() => {
     for bad in 0..3 {
-      var lines = List.filled(3, "now,7,7\n")
-      lines[bad] = "now,7,\n"
-      run = run_on_log("-t 1 --span 1", "time,A,B\n" + lines.join(""))
+      var rows = List<Text>.filled(3, "7,7")
+      rows[bad] = "7,"
+      run = run_on_log("-t 1 --span 1", log_text(rows))
       expect run.exit_code == 1 and run.stdout.ends_with("\n\nAgreed on 2 of 3 samples.\n")
     }
   })
@@ -387,10 +389,10 @@ test "missed deadlines don't stop a log, or make a spell" with scenarios {
 
 test "drift adds its lines, and changes nothing else" with scenarios {
   with_tool(() => {
-    log = "time,A,B,C,D\n1,7,7,7,9\n2,7,7,7,\n3,7,7,7,5:babble\n4,7,7,7,7:crash\n"
+    log = log_text(["7,7,7,9", "7,7,7,", "7,7,7,5:babble", "7,7,7,7:crash"])
     plain = run_on_log("-t 1 --span 4", log)
     expect plain.exit_code == 0 and not plain.stdout.contains("Check")
-    stdout = plain.stdout.replace("\n\nAgreed", "\n\nCheck D: off from 1 to 3, 3 samples.\nAgreed")
+    stdout = plain.stdout.replace("\n\nAgreed", "\n\nCheck N4: off from 1 to 3, 3 samples.\nAgreed")
     expect run_on_log("-t 1 --span 4 --drift 0", log) == CommandResult { exit_code: 0, stdout }
   })
 }
@@ -698,9 +700,9 @@ test "a step doesn't put the blame on the good sensors" with scenarios {
     expect run_on_log("-t 0.1 --span 14 {perfect} --step 0.1 --drift 0.03", log)
       == CommandResult { exit_code: 0, stdout }
 
-    steady = "time,A,B,C,D\n" + "now,7.21,7.21,7.21,7.3\n".repeat(3)
+    steady = log_text(List.filled(3, "7.21,7.21,7.21,7.3"))
     expect check_lines("--drift 0.06 --step 0.1", steady)
-      == ["Check D: off from now to now, 3 samples."]
+      == ["Check N4: off from 1 to 3, 3 samples."]
   })
 }
 
@@ -712,11 +714,10 @@ test "no step changes the Check lines" (
   drift: Hundredths,
   seed: u64,
 ) with scenarios {
-  var log = "time,A,B,C,D\n"
-  for at, (readings, fault) in samples {
-    cells = readings.map(reading => "7.{reading.zero_pad(2)}").join(",")
-    log.add(if fault is some(lie) { "{at},{cells}:{lie.word}\n" } else { "{at},{cells}\n" })
-  }
+  log = log_text(samples.map(((readings, fault)) => {
+    values = readings.map(hundredths => 7 + Amount.units(hundredths * 10_000))
+    List.filled_by(4, id => cell_text(values[id], if id == 3 { fault } else { none })).join(",")
+  }))
 
   with_tool(() => {
     options = "--seed {seed} --drift 0.{(drift / 4).zero_pad(2)}"
@@ -741,10 +742,10 @@ test "two logs that were joined together are refused" with scenarios {
 
 test "the sensors that stop the dosing are named" with scenarios {
   with_tool(() => {
-    expect check_lines("--drift 0.5", "time,A,B,C,D\n" + "now,7,7,7,90\n".repeat(3))
-      == ["Check D: off from now to now, 3 samples."]
-    expect check_lines("--drift 0.5", "time,A,B,C,D\n" + "now,7.1,7.2,,\n".repeat(3))
-      == ["Check C: off from now to now, 3 samples.", "Check D: off from now to now, 3 samples."]
+    expect check_lines("--drift 0.5", log_text(List.filled(3, "7,7,7,90")))
+      == ["Check N4: off from 1 to 3, 3 samples."]
+    expect check_lines("--drift 0.5", log_text(List.filled(3, "7.1,7.2,,")))
+      == ["Check N3: off from 1 to 3, 3 samples.", "Check N4: off from 1 to 3, 3 samples."]
   })
 }
 
@@ -786,16 +787,12 @@ test "a sample that isn't run can start, lengthen or end a spell" with scenarios
   })
 }
 
-fn log_of_sevens(nodes: Size) -> Text {
-  "time{List.filled_by(nodes, id => ",N{id + 1}").join("")}\na{",7".repeat(nodes)}\n"
-}
-
 test "101 nodes are refused, in a single run or a log" with scenarios {
   with_tool(() => {
     options = "-t 0.1 --span 14 {perfect} --deadline 1"
     expect run_command(options + " 7".repeat(101))
       == refused("there may be at most 100 nodes, and this has 101")
-    expect run_on_log(options, log_of_sevens(101))
+    expect run_on_log(options, log_text([List.filled(101, "7").join(",")]))
       == refused("line 1: there may be at most 100 nodes, and this has 101")
   })
 }
@@ -804,7 +801,8 @@ test "100 nodes are allowed, in a single run or a log" with scenarios {
   with_tool(() => {
     options = "-t 1 --span 2 --deadline 0"
     expect run_command(options + " 7".repeat(100)).stdout.starts_with("100 nodes, with 0 faulty.")
-    expect run_on_log(options, log_of_sevens(100)).stdout.starts_with("100 nodes.")
+    expect run_on_log(options, log_text([List.filled(100, "7").join(",")])).stdout
+      .starts_with("100 nodes.")
   })
 }
 

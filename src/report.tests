@@ -1,4 +1,5 @@
 import ./fault { Fault }
+import ./helpers { log_text }
 import ./network { Conditions }
 import ./plan { Plan }
 import ./reading { Amount }
@@ -105,7 +106,7 @@ test "at every tick, the table has just the rounds that all the honest nodes hav
 }
 
 test "a log's sentences have commas in their counts, and its table has none" {
-  log = SampleLog.parse("time,A\n" + "now,8\n".repeat(1440))
+  log = SampleLog.parse(log_text(List.filled(1440, "8")))
   seven = Range { low: 7, high: 7 }
   outcome = Outcome { verdict: :agreed(seven, seven), ticks: 123456, stale: 1000 }
   text = log_report(log, Plan(1, 1, 1), List.filled(1440, outcome), drift: 0.5)
@@ -113,10 +114,10 @@ test "a log's sentences have commas in their counts, and its table has none" {
     "1 node. The rules bear up to 0, and run 1 round.",
     "",
     "sample  faulty  ticks   stale  verdict",
-    "now     0       123456  1000   Agreed on 7.",
+    "1       0       123456  1000   Agreed on 7.",
   ]
 
   expect text.ends_with(
-    ".\n\nCheck A: off from now to now, 1,440 samples.\nAgreed on 1,440 of 1,440 samples.\n"
+    ".\n\nCheck N1: off from 1 to 1440, 1,440 samples.\nAgreed on 1,440 of 1,440 samples.\n"
   )
 }

@@ -1,5 +1,5 @@
 import ./fault { Fault }
-import ./reading { Reading, shown }
+import ./helpers { cell_text }
 
 test "blank lines, Windows line endings and spaces around cells are ignored" {
   log = SampleLog.parse(
@@ -75,10 +75,6 @@ test "a line's number has no commas" {
   expect refusal("t,A{"\n".repeat(1234)},7") == "line 1235: the sample's label is empty"
 }
 
-fn written(reading: Reading, fault: Fault?) -> Text {
-  if fault is some(lie) { "{shown(reading)}:{lie.word}" } else { shown(reading) }
-}
-
 type Width = Int where 1 <= it <= 4
 
 test "no sample passes for the names, unless it's all whole numbers" (
@@ -86,7 +82,7 @@ test "no sample passes for the names, unless it's all whole numbers" (
   width: Width,
 ) {
   words =
-    cells[..width].map(cell => cell.map(((reading, fault)) => written(reading, fault)) else "")
+    cells[..width].map(cell => cell.map(((reading, fault)) => cell_text(reading, fault)) else "")
   line = "08:00,{words.join(",")}"
   if line.has('.') {
     expect refusal("\n{line}\n08:05{",7".repeat(width)}\n").starts_with("line 2: ")
@@ -109,7 +105,10 @@ test "a log is refused where a second is joined to it, however each was saved" (
   width: Width,
 ) {
   var cells: List<Text> = ["time"]
-  for node in 0..width { cells.push(written(Reading(Int(first_name) + node), fault)) }
+  for node in 0..width {
+    cells.push(cell_text(Reading(Int(first_name) + node), fault))
+  }
+
   logs = styles.map(style => style.first_line(cells) + "08:00{",7.1".repeat(width)}\n")
   expect logs.all(log => refusal(log) == "accepted")
   expect refusal(logs.join("")).starts_with("line 3: ")

@@ -1,11 +1,10 @@
 import ./fault { Fault }
+import ./helpers { Loss, Ph, ShortDelay, rough }
 import ./network { Percent }
 import ./plan { Step }
 import ./reading { Amount, Reading, max_reading }
 import ./round { Topic }
 import ./verdict { agreement, final_values }
-
-const rough = Conditions { loss: 30, repeat: 20, max_delay: 5 }
 
 fn simulated(sensors: [Sensor], conditions: Conditions, seed: u64 = 1) -> Simulation {
   var simulation = Simulation(Plan(sensors.size, 14, 0.5), sensors, conditions, seed)
@@ -243,10 +242,6 @@ test "a node's finishing time is the tick at which it first has an unrounded val
 
   expect simulation.cluster.is_finished()
 }
-
-type Ph = Reading where 0 <= it <= 14
-type ShortDelay = Int where 1 <= it <= 8
-type Loss = Int where 0 <= it <= 80
 
 test "honest nodes agree, with any faults and on any network" (
   readings: [Ph; 7],
