@@ -4,20 +4,6 @@ import ./reading { max_reading }
 
 const agreed_on_seven: Verdict = :agreed(Range { low: 7, high: 7 }, Range { low: 7, high: 7 })
 
-test "a reading is off only if it's more than the drift outside the range, whatever its fault" {
-  fault = each([none] + Fault.all.map(fault => some(fault)))
-  baseline = Range { low: 7, high: 8 }
-  expect is_off(Sensor { reading: each(6.499999, 8.500001), fault }, baseline, 0.5)
-  expect not is_off(Sensor { reading: each(6.5, 7.5, 8.5), fault }, baseline, 0.5)
-}
-
-test "an empty reading is always off, and the widest drift doesn't overflow" {
-  top = Range { low: max_reading, high: max_reading }
-  expect is_off(none, Range { low: 0, high: 0 }, 9_000_000_000_000)
-  expect not is_off(Sensor { reading: -max_reading }, top, 9_000_000_000_000)
-  expect is_off(Sensor { reading: -max_reading }, top, 0)
-}
-
 // Each node has a letter for each sample, which is x if it's off. `verdicts` has ? for a sample
 // that missed its deadline, and ! for one that wasn't run.
 fn spells_in(verdicts: Str, nodes: [Str]) -> List<Spell> {
@@ -34,6 +20,20 @@ fn spells_in(verdicts: Str, nodes: [Str]) -> List<Spell> {
   })
 
   find_spells(SampleLog.parse(log_text(rows)), outcomes, 1)
+}
+
+test "a reading is off only if it's more than the drift outside the range, whatever its fault" {
+  fault = each([none] + Fault.all.map(fault => some(fault)))
+  baseline = Range { low: 7, high: 8 }
+  expect is_off(Sensor { reading: each(6.499999, 8.500001), fault }, baseline, 0.5)
+  expect not is_off(Sensor { reading: each(6.5, 7.5, 8.5), fault }, baseline, 0.5)
+}
+
+test "an empty reading is always off, and the widest drift doesn't overflow" {
+  top = Range { low: max_reading, high: max_reading }
+  expect is_off(none, Range { low: 0, high: 0 }, 9_000_000_000_000)
+  expect not is_off(Sensor { reading: -max_reading }, top, 9_000_000_000_000)
+  expect is_off(Sensor { reading: -max_reading }, top, 0)
 }
 
 test "samples that miss the deadline neither count in a spell nor end it" {
@@ -66,23 +66,15 @@ fn stretches(node: NodeId, counted: [Size], off: [Bool]) -> List<Spell> {
   found
 }
 
-type Mark = Int where 0 <= it <= 3
-
-test "the spells are just the stretches that the rule describes" (samples: [[Mark; 3]; 14]) {
-  verdicts = samples.map(marks => if marks[2] == 0 { "?" } else { "." }).join("")
-  nodes =
-    [0, 1].map(node => samples.map(marks => if marks[node] == 3 { "." } else { "x" }).join(""))
-
-  agreed = List<Size>.filled_by(samples.size, at => at).filter(at => verdicts[at] == '.')
-  var expected = List<Spell>()
-  for node in 0..2 {
-    expected += stretches(node, agreed, agreed.map(at => nodes[node][at] == 'x'))
-  }
-
-  expect spells_in(verdicts, [nodes[0], nodes[1]]) == expected
-}
-
 type Level = Int where 4 <= it <= 10
+
+// A verdict for a test to draw, without the ranges that a real one has.
+table Ending      | verdict: Verdict {
+  agreed          | agreed_on_seven
+  missed_deadline | :missed_deadline
+  too_many_faulty | :refused(:too_many_faulty)
+  wider_than_span | :refused(:wider_than_span)
+}
 
 // Whether most of the readings are more than 1 above this one, or most are more than 1 below.
 fn is_outvoted(level: Level, cells: [Level?]) -> Bool {
@@ -90,20 +82,14 @@ fn is_outvoted(level: Level, cells: [Level?]) -> Bool {
   [1, -1].any(side => 2 * readings.count(other => side * (other - level) > 1) > readings.size)
 }
 
-test "every sensor that stays off is named, whatever came of its samples" (
-  samples: [(Mark, [Level?; 5]); 10],
+test "the spells are just the stretches that the rule describes, whatever came of the samples" (
+  samples: [(Ending, [Level?; 5]); 14],
 ) {
   rows = samples.map(((_, cells)) => {
     cells.map(cell => cell.map(level => "{level}") else "").join(",")
   })
 
-  verdicts: [Verdict; 4] = [
-    :refused(:too_many_faulty),
-    :refused(:wider_than_span),
-    agreed_on_seven,
-    :missed_deadline,
-  ]
-  outcomes = samples.map(((mark, _)) => Outcome { verdict: verdicts[mark] })
+  outcomes = samples.map(((ending, _)) => Outcome { verdict: ending.verdict })
   counted = List<Size>
     .filled_by(samples.size, at => at)
     .filter(at => outcomes[at].verdict is not :missed_deadline)

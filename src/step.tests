@@ -56,7 +56,7 @@ test "the step may be any amount, with readings as large as the limit" {
   expect rounded((-1, -1), (-max_reading, -1), largest) is none
 }
 
-// The ticket's rule, found by a search.
+// The nearest multiple, or the lower of two equally near, found by a search.
 fn nearest_by_search(value: Int, step: Int) -> Int {
   multiples = List.filled_by(41, index => (index - 20) * step)
   multiples.min_by(multiple => ((multiple - value).abs(), multiple)) else panic("there are some")
@@ -100,7 +100,7 @@ fn is_safe(values: [Int], readings: Range, tolerance: Int) -> Bool {
   values.all(a => readings.has(Amount.units(a)) and values.all(b => a - b <= tolerance))
 }
 
-test "every small case keeps the rules, and follows the ticket wherever that's safe" {
+test "every small case keeps the rules, and takes the nearest multiples wherever that's safe" {
   step = each(1..=6)
   for low in -6..=6 {
     for high in low..=low + 7 {
