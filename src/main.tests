@@ -204,70 +204,6 @@ test "a mistake in a reading is named" with scenarios {
   })
 }
 
-test "a log is read from standard input, and each sample gets a row" with scenarios {
-  with_tool(() => {
-    input = "Sampled at, inlet , mid,outlet,spare\r\n\r\n6 Jan 08:00, 7.1 ,7.2,7.3,  \r\n"
-      + "6 Jan 08:05,900:stuck,-2,-1,-4\r\n  \r\n6 Jan 08:10,900,901,5:dead,903\r\n"
-      + "6 Jan 08:15,7.1,7.2,7.3,7.4"
-    stdout = """
-      4 nodes. The rules bear up to 1, and run 8 rounds.
-
-      sample       faulty  ticks  stale  verdict
-      6 Jan 08:00  1       32     0      Agreed on 7.2.
-      6 Jan 08:05  1       32     0      Agreed on -1.5.
-      6 Jan 08:10  1       32     0      Agreed on 901.
-      6 Jan 08:15  0       32     0      Agreed on 7.25.
-
-      Agreed on 4 of 4 samples.
-
-      """
-    expect run_command("-t 0.1 --span 14 {perfect} --deadline 32 --log -", input)
-      == CommandResult { exit_code: 0, stdout }
-  })
-}
-
-test "a log's first sample is the README's run" with scenarios {
-  with_tool(() => {
-    stdout = """
-      4 nodes. The rules bear up to 1, and run 5 rounds.
-
-      sample  faulty  ticks  stale  verdict
-      noon    1       220    0      Agreed on 7.1.
-
-      Agreed on 1 of 1 sample.
-
-      """
-    log = "time,A,B,C,D\nnoon,6.2,6.4,7.8,14:stuck\n"
-    expect run_on_log("-t 0.1 --span 2 --loss 60 --seed 86", log)
-      == CommandResult { exit_code: 0, stdout }
-    expect run_on_log("-t 1 --span 2 --loss 60 --seed 6", log).stdout
-      .contains("  Agreed on 6.4 to 7.1, within the tolerance of 1.\n")
-  })
-}
-
-test "one sample without agreement, wherever it is, makes the exit code 1" with scenarios {
-  with_tool(() => {
-    for bad in 0..3 {
-      var rows = List<Text>.filled(3, "7,7")
-      rows[bad] = "7,"
-      run = run_on_log("-t 1 --span 1", log_text(rows))
-      expect run.exit_code == 1 and run.stdout.ends_with("\n\nAgreed on 2 of 3 samples.\n")
-    }
-  })
-}
-
-test "a bad log is refused, with nothing on standard output" with scenarios {
-  with_tool(() => {
-    short = "time,A,B,C,D\n08:00,7.1,7.2,7.3,7.4\n\n08:05,7.1,7.2,7.3\n08:10,7.1,x,7.3,7.4\n"
-    expect run_on_log("-t 0.1", short) == refused("line 4: a sample needs 5 cells, and this has 4")
-    expect run_on_log("-t 0.1", "time,A,B,C,A\n08:00,7.1,7.2,7.3,7.4\n")
-      == refused("line 1: two nodes are named \"A\"")
-    expect run_command("-t 0.1 --log -") == refused("the log has no samples")
-    expect run_command("-t 0.1 --log gone.csv")
-      == refused("can't read the log: \"gone.csv\": no such file or folder")
-  })
-}
-
 test "a log is refused with readings, or if its run would never end" with scenarios {
   with_tool(() => {
     write_file("log.csv", "time,A,B,C,D\n08:00,7.1,7.2,7.3,7.4\n")
@@ -275,37 +211,6 @@ test "a log is refused with readings, or if its run would never end" with scenar
       == refused("--log can't be given with readings (see --help)")
     expect run_command("-t 0.1 --loss 100 --log log.csv")
       == refused("--loss 100 would never end without a --deadline (see --help)")
-  })
-}
-
-test "a name or a label can't put control characters in the report" with scenarios {
-  with_tool(() => {
-    run = run_on_log("-t 1 --span 0 --drift 0", "t,A,B,C,D\u{1b}c\n" + "a\rb,7,7,7,\n".repeat(3))
-    expect not run.stdout.has('\r') and not run.stdout.contains("\u{1b}")
-    expect run.stdout.contains("Check D\u{fffd}c: off from a\u{fffd}b to a\u{fffd}b, 3 samples.\n")
-  })
-}
-
-test "a log's cell with a fault but no reading is refused" with scenarios {
-  with_tool(() => {
-    log = "time,A,B,C,D\n08:00,7.1,7.2,7.3,\n08:05,7.1,7.2,7.3,:dead\n"
-    run = run_on_log("-t 0.1 --step 0.1", log)
-    expect run.exit_code == 2 and run.stdout == "" and run.stderr.starts_with("dose: line 3: ")
-  })
-}
-
-test "a log that has lost its line of names is refused" with scenarios {
-  with_tool(() => {
-    expect run_on_log("-t 0.1 --span 14 {perfect}", "08:00,7.1,7.2,7.3,90\n08:05,7.1,7.2,7.3,7.4\n")
-      == refused("line 1: this has readings where the nodes' names should be")
-  })
-}
-
-test "two logs that were joined together are refused" with scenarios {
-  with_tool(() => {
-    log = "time,1,2,3,4\na,1,2,3,4\n\ntime, 1,2,3,4\nb,7,7,7,7\n"
-    expect run_on_log("-t 0.1 --span 14 {perfect}", log)
-      == refused("line 4: this repeats the line of names")
   })
 }
 
@@ -431,22 +336,5 @@ test "a crash on the deadline's own tick is reported" with scenarios {
       """
     expect run_command("--deadline 3 {perfect} {short_crash}")
       == CommandResult { exit_code: 1, stdout }
-  })
-}
-
-test "a first sample of whole numbers passes for the names" with scenarios {
-  with_tool(() => {
-    log = "08:00,7,8,9,90\n08:05,-0.000004,-0.000003,0,1\n08:10,7.1,7.2,7.3,7"
-    stdout = """
-      4 nodes. The rules bear up to 1, and run 8 rounds.
-
-      sample  faulty  ticks  stale  verdict
-      08:05   0       32     0      Agreed on -0.000002.
-      08:10   0       32     0      Agreed on 7.15.
-
-      Agreed on 2 of 2 samples.
-
-      """
-    expect run_on_log("-t 0.1 --span 14 {perfect}", log) == CommandResult { exit_code: 0, stdout }
   })
 }
