@@ -7,6 +7,7 @@
 // A node starts from its reading, and its last round ends on its unrounded value. Its final value,
 // which is reported and goes to the pump, is that value after any rounding to the plan's step.
 part proofs/counting, proofs/vouching, proofs/honest_range, proofs/agreement, proofs/finishing
+part proofs/rounding
 
 import ./ballot { NodeId, max_faulty, quorum }
 import ./cross_check { CrossCheck }
@@ -237,21 +238,8 @@ pub fn Cluster.final_values(self) -> List<Reading?> {
   step = @plan.step else return values
   (some(readings), some(unrounded)) =
     (@honest_range(), @unrounded_range()) else panic("the honest nodes have finished")
-  prove if @nearest_are_safe(step) {
-    readings.low.units <= nearest_multiple(unrounded.low, step)
-      and nearest_multiple(unrounded.high, step) <= readings.high.units
-      and nearest_multiple(unrounded.high, step) - nearest_multiple(unrounded.low, step)
-        <= @plan.tolerance.units
-  }
-
-  prove every value: Reading {
-    if unrounded.has(value) {
-      nearest_multiple(unrounded.low, step)
-        <= nearest_multiple(value, step)
-        <= nearest_multiple(unrounded.high, step)
-    }
-  }
-
+  proof nearest_ends_are_safe(self, readings, unrounded, step)
+  proof nearest_keeps_order(unrounded, step)
   multiples = safe_multiples(unrounded, readings, step, @plan.tolerance) else return values
   values.map(entry => entry.map(value => nearest_in(multiples, value, step)))
 }
