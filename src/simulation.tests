@@ -5,48 +5,12 @@ import ./reading { Amount, Reading, max_reading }
 import ./round { Topic }
 import ./verdict { agreement }
 
+const slow_and_repetitive = Conditions { repeat: 100, max_delay: 40 }
+
 fn simulated(sensors: [Sensor], conditions: Conditions, seed: u64 = 1) -> Simulation {
   var simulation = Simulation(Plan(sensors.size, 14, 0.5), sensors, conditions, seed)
   simulation.run(deadline: 100_000)
   simulation
-}
-
-test "a lone node has its value at once" {
-  simulation = simulated(honest([7.2]), rough)
-  expect simulation.cluster.unrounded_values() == [7.2]
-  expect simulation.stations[0].finished_at == 0
-}
-
-test "three nodes outlast a dead one" {
-  sensors = honest([7, 7.1, 8]) + [Sensor { reading: 0, fault: :dead }]
-  expect simulated(sensors, rough).cluster.unrounded_values() == [7.1, 7.1, 7.1, none]
-}
-
-test "a node that crashes hears nothing more" {
-  simulation = simulated(honest([7, 7.1, 8]) + [Sensor { reading: 0, fault: :crash }], rough)
-  expect simulation.cluster.is_finished()
-  expect simulation.stations[3].crashes_at is some(tick) and 1 <= tick <= 20
-  expect simulation.stations[3].finished_at is none
-}
-
-test "liars who are all alike can't drag the honest nodes to either side" {
-  fault = each(Fault.all)
-  liar = Sensor { reading: each(-max_reading, max_reading), fault }
-  sensors = [liar] + honest([0, 14, 0, 14, 7]) + [liar]
-  expect_agreement(
-    sensors,
-    simulated(sensors, rough, seed: u64(each(0..5))).cluster.unrounded_values(),
-  )
-}
-
-test "honest nodes that read the same keep that very reading" {
-  sensors = honest([7.3, 7.3, 7.3]) + [Sensor { reading: 7.4, fault: each(Fault.all) }]
-  expect simulated(sensors, rough).cluster.unrounded_values() == [7.3, 7.3, 7.3, none]
-}
-
-test "a stuck node's reading does reach the others" {
-  sensors = honest([1, 2, 3]) + [Sensor { reading: 900, fault: :stuck }]
-  expect simulated(sensors, Conditions {}).cluster.nodes[0].rounds[1].checks[3].echoed == 900
 }
 
 // Three honest nodes and a faulty one that reads 900, on a perfect network.
@@ -56,13 +20,9 @@ fn with_faulty(fault: Fault, at: NodeId, seed: u64 = 1) -> Simulation {
   Simulation(Plan(4, 14, 0.5), sensors, Conditions {}, seed)
 }
 
-test "honest nodes really take in a two-faced node's different values" {
-  var simulation = with_faulty(:two_faced, at: 3)
-  simulation.run(deadline: 1000)
-  for round in 0..3 {
-    taken = simulation.cluster.nodes[..3].map(node => node.rounds[round].checks[3].echoed)
-    expect taken == [-max_reading, max_reading, -max_reading]
-  }
+fn Simulation.followed_by(take self, sensors: [Sensor]) -> Simulation {
+  cluster = starting_cluster(@cluster.plan, sensors)
+  Simulation.start(cluster, sensors, @end())
 }
 
 // Runs one tick, and returns the packets that arrived in it.
@@ -101,61 +61,83 @@ fn Simulation.truth(self, id: NodeId, round: Size) -> List<Message> {
   said.filter_map(((topic, value)) => Message { round, topic, value: try value })
 }
 
-test "each peer is sent all of a liar's lies, and nothing else" {
-  fault = each(Fault.stuck, :two_faced, :parrot)
-  liar = each(0..4)
-  peer = (liar + each(1..4)) % 4
-  var simulation = with_faulty(fault, at: liar)
-  sent = simulation.tap(liar, peer)
+// The packets in flight, by the tick at which they'll arrive.
+fn Simulation.in_flight(self) -> List<List<Envelope>> {
+  var network = copy @network, arrivals = List<List<Envelope>>()
+  for _ in 0..network.conditions.max_delay { arrivals.push(network.tick()) }
+  arrivals
+}
 
-  // The run may end before the lies of its last rounds are out.
-  for round in 0..2 {
-    var lies = List<Message>()
-    for truth in simulation.truth(liar, round) {
-      value: Reading = match fault {
-        :two_faced => if peer is 0 | 2 { -max_reading } else { max_reading }
-        :stuck if truth.topic is not :value => truth.value
-        else => 900
-      }
+// Agreeing
 
-      copies = if fault is :parrot and truth.topic == :vouch(peer) { 4 } else { 1 }
-      lies.grow_by(copies, Message { ..truth, value })
-    }
+test "a lone node has its value at once" {
+  simulation = simulated(honest([7.2]), rough)
+  expect simulation.cluster.unrounded_values() == [7.2]
+  expect simulation.stations[0].finished_at == 0
+}
 
-    if fault is :parrot {
-      for truth in simulation.truth(liar, round + 1) {
-        lies.push(Message { round, topic: truth.topic, value: 900 })
-      }
-    }
+test "three nodes outlast a dead one" {
+  sensors = honest([7, 7.1, 8]) + [Sensor { reading: 0, fault: :dead }]
+  expect simulated(sensors, rough).cluster.unrounded_values() == [7.1, 7.1, 7.1, none]
+}
 
-    expect lies.size >= 9
-    expect sent.count(message => message.round == round) == lies.size
-    for lie in lies {
-      expect sent.count(message => message == lie) == lies.count(other => other == lie)
-    }
+test "liars who are all alike can't drag the honest nodes to either side" {
+  fault = each(Fault.all)
+  liar = Sensor { reading: each(-max_reading, max_reading), fault }
+  sensors = [liar] + honest([0, 14, 0, 14, 7]) + [liar]
+  expect_agreement(
+    sensors,
+    simulated(sensors, rough, seed: u64(each(0..5))).cluster.unrounded_values(),
+  )
+}
+
+test "honest nodes that read the same keep that very reading" {
+  sensors = honest([7.3, 7.3, 7.3]) + [Sensor { reading: 7.4, fault: each(Fault.all) }]
+  expect simulated(sensors, rough).cluster.unrounded_values() == [7.3, 7.3, 7.3, none]
+}
+
+test "honest nodes agree, with any faults and on any network" (
+  readings: [Ph; 7],
+  faults: [(Fault, Reading); 3],
+  honest_count: u8,
+  loss: Loss,
+  repeat: Percent,
+  max_delay: ShortDelay,
+  seed: u64,
+) {
+  // There are one to seven honest nodes, and as many faulty ones as they can bear.
+  var sensors = List<Sensor>()
+  for reading in readings[..1 + honest_count % 7] { sensors.push(Sensor { reading }) }
+  for (fault, reading) in faults[..(sensors.size - 1) / 2] {
+    sensors.push(Sensor { reading, fault })
   }
+
+  var rng = random.new(seed)
+  rng.shuffle(edit sensors)
+
+  simulation = simulated(sensors, Conditions { loss, repeat, max_delay }, seed)
+  expect_agreement(sensors, simulation.cluster.unrounded_values())
 }
 
-test "a babbler's peer is sent the truth, and nonsense that's never the same" {
-  var simulation = with_faulty(:babble, at: 3)
-  sent = simulation.tap(3, each(0..3))
-  expect simulation.truth(3, 0).all(truth => sent.has(truth))
+test "a node's finishing time is the tick at which it first has an unrounded value" {
+  sensors = honest([1, 5, 9]) + [Sensor { reading: 13, fault: each(Fault.all) }]
+  var simulation = Simulation(Plan(4, 14, 4), sensors, rough, 1)
+  var times: List<Int?> = [none, none, none]
+  for tick in 1..1000 {
+    simulation.run(deadline: tick)
+    expect simulation.now == tick
+    for id, edit time in times {
+      if time is none and simulation.cluster.unrounded_values()[id] is not none { time = tick }
+      expect simulation.stations[id].finished_at == time
+    }
 
-  nonsense = sent.filter(message => not simulation.cluster.nodes[3].has_said(message))
-  expect nonsense.size == sent.size / 2
-  expect Set.of(nonsense.map(message => message.value)).size == nonsense.size
-  expect nonsense.any(message => not message.topic.exists_among(4))
-}
-
-test "a node sends packets until it crashes, and a dead one never does" {
-  fault = each(Fault.dead, :crash)
-  var simulation = with_faulty(fault, at: 3, seed: u64(each(0..8)))
-  crashes_at = simulation.stations[3].crashes_at else panic("this node crashes")
-  expect (crashes_at == 0) == (fault is :dead)
-  for tick in 0..15 {
-    expect simulation.tap_tick().any(envelope => envelope.from == 3) == (tick < crashes_at)
+    if not times.has(none) { break }
   }
+
+  expect simulation.cluster.is_finished()
 }
+
+// The network
 
 test "the same seed gives the same run, and another gives another" {
   sensors = honest([1, 5, 9, 13])
@@ -211,45 +193,85 @@ test "nobody makes up a value if nothing gets through" {
   expect simulation.cluster.unrounded_values() == [none, none, none, none]
 }
 
-test "a node's finishing time is the tick at which it first has an unrounded value" {
-  sensors = honest([1, 5, 9]) + [Sensor { reading: 13, fault: each(Fault.all) }]
-  var simulation = Simulation(Plan(4, 14, 4), sensors, rough, 1)
-  var times: List<Int?> = [none, none, none]
-  for tick in 1..1000 {
-    simulation.run(deadline: tick)
-    expect simulation.now == tick
-    for id, edit time in times {
-      if time is none and simulation.cluster.unrounded_values()[id] is not none { time = tick }
-      expect simulation.stations[id].finished_at == time
-    }
+// Liars
 
-    if not times.has(none) { break }
-  }
-
-  expect simulation.cluster.is_finished()
+test "a stuck node's reading does reach the others" {
+  sensors = honest([1, 2, 3]) + [Sensor { reading: 900, fault: :stuck }]
+  expect simulated(sensors, Conditions {}).cluster.nodes[0].rounds[1].checks[3].echoed == 900
 }
 
-test "honest nodes agree, with any faults and on any network" (
-  readings: [Ph; 7],
-  faults: [(Fault, Reading); 3],
-  honest_count: u8,
-  loss: Loss,
-  repeat: Percent,
-  max_delay: ShortDelay,
-  seed: u64,
-) {
-  // There are one to seven honest nodes, and as many faulty ones as they can bear.
-  var sensors = List<Sensor>()
-  for reading in readings[..1 + honest_count % 7] { sensors.push(Sensor { reading }) }
-  for (fault, reading) in faults[..(sensors.size - 1) / 2] {
-    sensors.push(Sensor { reading, fault })
+test "honest nodes really take in a two-faced node's different values" {
+  var simulation = with_faulty(:two_faced, at: 3)
+  simulation.run(deadline: 1000)
+  for round in 0..3 {
+    taken = simulation.cluster.nodes[..3].map(node => node.rounds[round].checks[3].echoed)
+    expect taken == [-max_reading, max_reading, -max_reading]
   }
+}
 
-  var rng = random.new(seed)
-  rng.shuffle(edit sensors)
+test "each peer is sent all of a liar's lies, and nothing else" {
+  fault = each(Fault.stuck, :two_faced, :parrot)
+  liar = each(0..4)
+  peer = (liar + each(1..4)) % 4
+  var simulation = with_faulty(fault, at: liar)
+  sent = simulation.tap(liar, peer)
 
-  simulation = simulated(sensors, Conditions { loss, repeat, max_delay }, seed)
-  expect_agreement(sensors, simulation.cluster.unrounded_values())
+  // The run may end before the lies of its last rounds are out.
+  for round in 0..2 {
+    var lies = List<Message>()
+    for truth in simulation.truth(liar, round) {
+      value: Reading = match fault {
+        :two_faced => if peer is 0 | 2 { -max_reading } else { max_reading }
+        :stuck if truth.topic is not :value => truth.value
+        else => 900
+      }
+
+      copies = if fault is :parrot and truth.topic == :vouch(peer) { 4 } else { 1 }
+      lies.grow_by(copies, Message { ..truth, value })
+    }
+
+    if fault is :parrot {
+      for truth in simulation.truth(liar, round + 1) {
+        lies.push(Message { round, topic: truth.topic, value: 900 })
+      }
+    }
+
+    expect lies.size >= 9
+    expect sent.count(message => message.round == round) == lies.size
+    for lie in lies {
+      expect sent.count(message => message == lie) == lies.count(other => other == lie)
+    }
+  }
+}
+
+test "a babbler's peer is sent the truth, and nonsense that's never the same" {
+  var simulation = with_faulty(:babble, at: 3)
+  sent = simulation.tap(3, each(0..3))
+  expect simulation.truth(3, 0).all(truth => sent.has(truth))
+
+  nonsense = sent.filter(message => not simulation.cluster.nodes[3].has_said(message))
+  expect nonsense.size == sent.size / 2
+  expect Set.of(nonsense.map(message => message.value)).size == nonsense.size
+  expect nonsense.any(message => not message.topic.exists_among(4))
+}
+
+// Crashes
+
+test "a node that crashes hears nothing more" {
+  simulation = simulated(honest([7, 7.1, 8]) + [Sensor { reading: 0, fault: :crash }], rough)
+  expect simulation.cluster.is_finished()
+  expect simulation.stations[3].crashes_at is some(tick) and 1 <= tick <= 20
+  expect simulation.stations[3].finished_at is none
+}
+
+test "a node sends packets until it crashes, and a dead one never does" {
+  fault = each(Fault.dead, :crash)
+  var simulation = with_faulty(fault, at: 3, seed: u64(each(0..8)))
+  crashes_at = simulation.stations[3].crashes_at else panic("this node crashes")
+  expect (crashes_at == 0) == (fault is :dead)
+  for tick in 0..15 {
+    expect simulation.tap_tick().any(envelope => envelope.from == 3) == (tick < crashes_at)
+  }
 }
 
 test "every crash node gets to speak, and then stops before the run agrees" (
@@ -280,19 +302,22 @@ test "every crash node gets to speak, and then stops before the run agrees" (
   }
 }
 
-fn Simulation.followed_by(take self, sensors: [Sensor]) -> Simulation {
-  cluster = starting_cluster(@cluster.plan, sensors)
-  Simulation.start(cluster, sensors, @end())
+test "a crashed node returns at a new sample, and a crash counts from its sample's start" {
+  crashing = honest([7, 7.1, 8]) + [Sensor { reading: 0, fault: :crash }]
+  var simulation = simulated(crashing, Conditions {}).followed_by(crashing)
+  crashes_at = simulation.stations[3].crashes_at else panic("this node crashes")
+  expect 1 <= crashes_at <= 4
+  for tick in 0..10 {
+    expect simulation.tap_tick().any(envelope => envelope.from == 3) == (tick < crashes_at)
+  }
+
+  // A quorum now needs the node that crashed.
+  simulation = simulation.followed_by([Sensor { reading: 0, fault: :dead }] + honest([1, 2, 3]))
+  simulation.run(deadline: 20)
+  expect simulation.cluster.unrounded_values() == [none, 2, 2, 2]
 }
 
-// The packets in flight, by the tick at which they'll arrive.
-fn Simulation.in_flight(self) -> List<List<Envelope>> {
-  var network = copy @network, arrivals = List<List<Envelope>>()
-  for _ in 0..network.conditions.max_delay { arrivals.push(network.tick()) }
-  arrivals
-}
-
-const slow_and_repetitive = Conditions { repeat: 100, max_delay: 40 }
+// One sample after another
 
 test "packets in flight arrive on time in the next sample, and each copy is stale there" {
   first = simulated(honest([1, 5, 9, 13]), slow_and_repetitive)
@@ -320,21 +345,6 @@ test "a packet is still stale many samples later" {
   simulation.run(deadline: none)
   expect simulation.stale == due and due > 0
   expect simulation.cluster.unrounded_values() == [2, 2, 2, 2]
-}
-
-test "a crashed node returns at a new sample, and a crash counts from its sample's start" {
-  crashing = honest([7, 7.1, 8]) + [Sensor { reading: 0, fault: :crash }]
-  var simulation = simulated(crashing, Conditions {}).followed_by(crashing)
-  crashes_at = simulation.stations[3].crashes_at else panic("this node crashes")
-  expect 1 <= crashes_at <= 4
-  for tick in 0..10 {
-    expect simulation.tap_tick().any(envelope => envelope.from == 3) == (tick < crashes_at)
-  }
-
-  // A quorum now needs the node that crashed.
-  simulation = simulation.followed_by([Sensor { reading: 0, fault: :dead }] + honest([1, 2, 3]))
-  simulation.run(deadline: 20)
-  expect simulation.cluster.unrounded_values() == [none, 2, 2, 2]
 }
 
 // A sample is cut short, so that its first packets are still in flight. Those are the ones that a
