@@ -14,7 +14,7 @@ import ./cross_check { CrossCheck }
 import ./node { Message, Node }
 import ./plan { Plan, Step, halved }
 import ./reading { Amount, Range, Reading }
-import ./round { count_confirmed, survives_trim }
+import ./round { count_confirmed }
 import ./step {
   can_round, is_multiple, is_small_move, nearest_in, nearest_multiple, safe_multiples,
 }

@@ -1,7 +1,7 @@
 // Runs the real main on a simulated machine. The tests here are of the command line, and those in
 // end_to_end/ are of what the program does with it.
 import server/scenarios { CommandResult, run_command, write_file }
-import ./helpers { cell_text, log_text }
+import ./helpers { log_text }
 import ./sensor { Sensor }
 
 pub const perfect = "--loss 0 --repeat 0 --max-delay 1"

@@ -7,7 +7,7 @@ import ./drift { Drift, Spell, find_spells }
 import ./log_run { Outcome }
 import ./network { Traffic }
 import ./plan { Plan }
-import ./reading { Range, shown }
+import ./reading { shown }
 import ./sample_log { SampleLog }
 import ./simulation { Simulation }
 import ./station { Station }

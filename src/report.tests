@@ -2,7 +2,7 @@ import ./fault { Fault }
 import ./helpers { log_text }
 import ./network { Conditions }
 import ./plan { Plan }
-import ./reading { Amount }
+import ./reading { Amount, Range }
 import ./sensor { Sensor }
 
 const sensors: List<Sensor> = [
