@@ -30,7 +30,6 @@ Readings:
 - The tolerance has to be more than zero. A gap that equals it is within it.
 
 Rounds:
-- Nodes always trim as many values as could be faulty, even if none is.
 - There's always at least one round. Nodes don't stop early when they seem to agree, since a node
   can't tell that from a lie.
 - A node that lags can end a round on its peers' values, before it has ended the one before. So even
@@ -62,7 +61,6 @@ Running a log:
 
 With `--drift`:
 - A node with a reading, even `7:dead`, is off or not by that reading.
-- A spell's count, and its first and last labels, leave out samples that missed the deadline.
 
 With `--step`:
 - The step may be more than the tolerance, and needn't divide it.

@@ -1,11 +1,17 @@
 # dose
 
-A simulated cluster of water sensors that settles on nearly the same reading, within the range of
-the honest ones, though just under a third of the nodes crash or lie, and the network loses, delays
-and repeats their messages.
+At a water treatment plant, several sensors measure the same water, and they have to settle on
+nearly the same reading before chemicals are dosed. Some of them may have crashed, or be lying. This
+program lets an engineer try that out. It simulates a node for each sensor, on a network that loses,
+delays and repeats their messages, and reports either the value to dose by or "Do not dose".
+
+A node is *honest* unless you give it a fault, and fewer than a third of the nodes may be faulty.
+The *honest range* runs from the lowest honest starting reading to the highest. Every honest node
+ends on a *final value* in that range, and within your *tolerance* of the others.
 
 ## Running it
-`stet build` writes the program to tmp/main. Give it a tolerance, and one reading for each node:
+`stet build` writes the program to tmp/main. Give it a tolerance, which is the only option that's
+required, and one reading for each node. Here the fourth node is stuck on 14:
 
     $ tmp/main --tolerance 0.1 --span 2 --loss 60 --seed 86 6.2 6.4 7.8 14:stuck
     4 nodes, with 1 faulty. The rules bear up to 1, and run 5 rounds.
@@ -25,10 +31,16 @@ and repeats their messages.
     220 ticks, 439 packets: 260 lost, 21 repeated.
     Agreed on 7.1.
 
-The first table shows the honest nodes' values after each round that all of them have ended. Only
-`--tolerance` is required:
+The nodes draw together in rounds, and the first table shows the honest nodes' values after each
+round that all of them have ended. Time is counted in *ticks*, which are the steps of the simulated
+clock. A packet takes at least one tick to arrive. The last line is the verdict, with the *agreed
+range*, from the lowest honest final value to the highest. Here that's a single value.
 
-    $ tmp/main -t 0.01 7.1 7.4 6.9 7.25 7 12:crash 7:two-faced
+The program exits with 0 if the honest nodes agreed, and with 1 if the deadline came first. It exits
+with 2 if it refuses the command line, as it does if a third or more of the nodes are faulty, or if
+the honest readings differ by more than `--span`.
+
+To make a node faulty, add one of these to its reading:
 
 | After a reading | The node |
 |-|-|
@@ -50,34 +62,33 @@ The first table shows the honest nodes' values after each round that all of them
 | `--seed` | the same seed gives the same run | 1 |
 | `--deadline` | give up after this many ticks | never |
 | `--log` | a log of samples to run in place of the readings, or `-` for standard input | |
-| `--drift` | with a log, how far outside the agreed range a reading may be | no checks |
+| `--drift` | with a log, how far out a reading may be before its sensor is off | no checks |
 
-It exits with 0 if the honest nodes agreed, with 1 if the deadline came first, and with 2 if the
-command line is refused.
+## Warnings and limits
+**Unmarked sensors stay honest, however many are wrong.** A sensor that has drifted widens the
+honest range, until you mark it with a fault such as `:stuck`. So `0 0 7.2 7.2` can agree on 3.6,
+unless a `--span` below 7.2 refuses it.
 
-**Fewer than four nodes trim nothing.** A sensor that has drifted still counts as honest, so
-`7 7 900` agrees on 453.5, unless a `--span` refuses it.
+**Fewer than four nodes can't outvote a bad reading.** None of them may be faulty, so they trim
+nothing, and `7 7 900` agrees on 453.5, unless a `--span` refuses it.
 
-**Unmarked sensors stay honest, however many are wrong.** So `0 0 7.2 7.2` can agree on 3.6, unless
-a `--span` below 7.2 refuses it.
-
-Every node checks every peer with every other, so the cost grows steeply. On the default network, 31
-nodes take about half a second, and 100 take about half a minute and 1.5 GB. Long delays cost more.
-With `--max-delay 1000`, 100 nodes need 7 GB or more, and 31 nodes at `--loss 99` take two minutes.
-More than 100 nodes are refused at once, in a single run or a log, with exit code 2.
+**There may be at most 100 nodes.** More are refused at once, in a single run or a log, with exit
+code 2. Every node checks every peer with every other, so the cost grows steeply. On the default
+network, 31 nodes take about half a second, and 100 take about half a minute and 1.5 GB. Long delays
+cost more. With `--max-delay 1000`, 100 nodes need 7 GB or more, and 31 nodes at `--loss 99` take
+two minutes.
 
 ## Ending on a value that the pump can take
-With `--step`, in a single run or a log, each honest node takes the multiple of the step that's
-nearest to the value it would have ended on, or the lower of two equally near. With a step of 0.1,
-7.25 becomes 7.2, and -7.25 becomes -7.3. The `final` column and the verdict show the new values,
-but `--drift` measures from the agreed range before rounding. The rounds, ticks, packets and `Check`
-lines are the same as without it.
+A dosing pump is set in steps. With `--step`, in a single run or a log, each honest node takes the
+multiple of the step that's nearest to the value it would have ended on, or the lower of two equally
+near. With a step of 0.1, 7.25 becomes 7.2, and -7.25 becomes -7.3. The `final` column and the
+verdict show the rounded values, and the rest of the report is the same as without it.
 
 The honest range and the tolerance come first. Where the nearest multiple would break either, a node
 takes the one on its other side. But no value moves by more than half a step or the tolerance,
-whichever is larger. If any would, or the honest readings hold no multiple, no node of that run or
+whichever is larger. If any would, or the honest range holds no multiple, no node of that run or
 sample is rounded. **It still says "Agreed" and counts for exit code 0, though the pump may not take
-the value.** With `-t 0.1 --loss 0 --max-delay 1`:
+the value.** These are the values that are agreed with `-t 0.1 --loss 0 --max-delay 1`:
 
 | Readings | Step | Without it | With it | Why |
 |-|-|-|-|-|
@@ -86,24 +97,26 @@ the value.** With `-t 0.1 --loss 0 --max-delay 1`:
 | `7.21 7.22 7.23 7.24` | 0.1 | 7.225 | 7.225 | 7.2 is below them all, and 7.3 above |
 | `7.01 7.01 7.01 9` | 0.5 | 7.01 | 7.01 | 7 is below them all, and 7.5 is too far |
 
-A real node couldn't tell whether a multiple is safe, so the simulator chooses, knowing who's
-honest and where they all end (src/step.stet). If only some nodes have finished by the deadline, it
-runs a copy on to the end to find that out. That takes as long as a run with no deadline, and up to
-twice the memory.
+**A real node couldn't tell whether a multiple is safe.** The simulator chooses, knowing who's
+honest and where they all end. If only some nodes have finished by the deadline, it runs a copy on
+to the end to find that out, so they show the values that they would with no deadline. That takes as
+long as a run with no deadline, and up to twice the memory.
 
-## A log of samples
-A log is comma-separated, without quoting. Its first line has a title and the nodes' names. Each
-later line has a label and the nodes' readings, with any faults, which last for that sample alone.
-An empty reading is a dead node. Blank lines and spaces around cells are ignored.
+## Running a log of samples
+A *sample* is one reading from each sensor, and a log has a line for each sample. It's
+comma-separated, without quoting. Its first line has a title and the nodes' names. Each later line
+has a label and the nodes' readings, with any faults, which last for that sample alone. An empty
+reading is a dead node. Blank lines and spaces around cells are ignored. Give `--log` the name of a
+file, or `-` to read standard input:
 
-    $ cat log.csv
+    $ tmp/main -t 0.1 --span 14 --drift 0.5 --log - <<END
     time,A,B,C,D
     08:00,7.1,7.2,7.3,9
     08:05,7.1,,7.3,9:stuck
     08:10,7.1,7.2,7.3,
     08:15,7.1,7.2,7.3,90
     08:20,7.2,7.3,7.4,12
-    $ tmp/main -t 0.1 --span 14 --drift 0.5 --log log.csv
+    END
     4 nodes. The rules bear up to 1, and run 8 rounds.
 
     sample  faulty  ticks  stale  verdict
@@ -116,25 +129,27 @@ An empty reading is a dead node. Blank lines and spaces around cells are ignored
     Check D: off from 08:00 to 08:20, 5 samples.
     Agreed on 3 of 5 samples.
 
-The samples run in order over one network, and the nodes start afresh for each. Packets in flight
-stay in flight. Each copy that arrives during a later sample is counted there as stale, and dropped.
-Deadlines and crashes count from a sample's start. A sample with a third or more faulty, or with
-honest readings wider than the span, isn't run, and the log goes on.
+The samples run in order over one network, and the first runs just as it would alone. The nodes
+start afresh for each, and deadlines and crashes count from its start. Packets in flight stay in
+flight. Each copy that arrives during a later sample is counted there as *stale*, and dropped. A
+sample with a third or more faulty, or with honest readings wider than the span, isn't run, and the
+log goes on. Each sample costs about what a single run does: a day's 1,440 samples from four nodes,
+with the options above, take a quarter of a second.
 
-With `--drift`, a node is off in a sample if its cell is empty, or its reading is more than that
-amount outside the agreed range. A sample that isn't run uses the middle one of its readings in
-place of that range, or the range between the middle two. Faulty readings count toward the middle,
-and empty cells don't. Three or more samples running in which a node is off get a `Check` line.
-Samples that miss the deadline are passed over.
+The program exits with 0 if every sample agreed, and otherwise with 1. A bad log is refused whole,
+with 2, and its first bad line is named. A first line is bad if its names are all valid readings,
+with or without faults, and any has a decimal point. So is a later line whose cells, label included,
+are all the same as the first line's. **Some damage can't be seen:** a first sample of whole numbers
+can pass for the names, and a last cell that's cut short is read as it stands.
 
-It exits with 0 if every sample agreed, and otherwise with 1. A bad log is refused whole, with 2,
-and its first bad line is named. Each sample costs about what a single run does: a day's 1,440
-samples from four nodes, with the options above, take a quarter of a second.
+### Finding the sensors to inspect
+With `--drift`, a node is *off* in a sample if its cell is empty, or if its reading is more than
+that amount outside the agreed range, before any rounding by `--step`. A sample that isn't run has
+no agreed range, so it uses the middle one of its readings, or the range between the middle two.
+Faulty readings count toward the middle, and empty cells don't.
 
-A first line is bad if its names are all valid readings, with or without faults, and any has a
-decimal point. So is a later line whose cells, label included, are all the same as the first line's.
-**Some damage can't be seen:** a first sample of whole numbers can pass for the names, and a last
-cell that's cut short is read as it stands.
+A *spell* is three or more samples in a row in which a node is off, and each spell gets a `Check`
+line. A sample that misses the deadline is passed over: it doesn't start, lengthen or end a spell.
 
 ## The rules that a node follows
 With n nodes, f is the most that are fewer than a third, and a quorum is n - f. In each round:
@@ -149,7 +164,8 @@ With n nodes, f is the most that are fewer than a third, and a quorum is n - f. 
 Each round at least halves the gap between honest nodes, so they stop after enough rounds to halve
 the span down to the tolerance (src/plan.stet). Messages are sent again until they're acknowledged
 (src/link.stet). src/node.stet puts the rounds together, src/station.stet joins a node to its links,
-and src/simulation.stet runs them all on one sample. src/log_run.stet does that for each in a log.
+and src/simulation.stet runs them all on one sample. src/verdict.stet reads off the result, with any
+rounding by src/step.stet, and src/log_run.stet does all that for each sample in a log.
 
 ## What's proved
 These hold for 1 to 100 nodes, with fewer than a third faulty, whatever the faulty ones say, and
