@@ -170,93 +170,88 @@ rounding by src/step.stet, and src/log_run.stet does all that for each sample in
 ## What's proved
 These hold for 1 to 100 nodes, with fewer than a third faulty, whatever the faulty ones say, and
 however messages are lost, reordered or repeated. A simulated liar chooses only its messages: it
-can't forge a packet's sender, sample or numbering. The longer arguments are in src/proofs/.
+can't forge a packet's sender, sample or numbering. `stet prove` checks the claims, and the longer
+arguments are in src/proofs/. Each promise holds in a single run and in each sample of a log, with
+or without `--step`, unless it says otherwise.
 
-**The nodes** (src/cluster.stet, src/node.stet)
-- An honest node's final value is within the range of the honest starting readings.
-- Any two honest nodes' final values are within the tolerance of each other.
-- Once all that the honest nodes have said has reached every honest node, they have all finished.
+**The value to dose by** (src/cluster.stet, src/verdict.stet, src/log_run.stet)
+- The honest nodes' final values, and so the agreed range, lie within the honest range, and within
+  the tolerance of each other. That covers the nodes that finished before a missed deadline.
+- The agreed range runs from the lowest honest final value to the highest.
+- Without `--step`, a node never changes its final value.
+
+**Rounding to a step** (src/step.stet, src/cluster.stet, src/verdict.stet)
+- No final value, and neither end of the agreed range, moves by more than half a step or the
+  tolerance, whichever is larger. A value that's already a multiple stays as it is, and so does
+  every value if there's no step.
+- When the nodes agree, every honest one ends on a multiple if there's any way to do that within the
+  limits above. Otherwise no value is rounded. None moves by as much as a step.
+- When the nodes agree, every honest one takes its nearest multiple, or the lower of two, unless
+  that would take one outside the honest range, or part two by more than the tolerance.
+
+**Whose voice counts** (src/node.stet, src/simulation.stet)
 - A message counts only as its sender's voice, in its own round and on its own topic. A repeat, or a
   second message on that topic, changes nothing.
-- Without `--step`, a node never changes its final value.
-- No cluster has more than 100 nodes. One within that limit is refused just when a third or more of
-  its nodes are faulty, or its honest readings differ by more than the span.
+- Nobody poses as an honest node: what's delivered in its name, it really said.
+- Nothing sent during one sample counts in another, even if a liar sent it. A stale packet changes
+  nothing but the count of stale packets.
 
-**Retransmission** (src/link.stet, src/station.stet, src/simulation.stet)
+**Finishing** (src/link.stet, src/station.stet, src/cluster.stet, src/simulation.stet)
 - A link hands over what was queued at its other end, once and in order, with no gaps. A message is
   kept for resending until it really has been handed over.
 - A link that has a message waiting sends the oldest one within a fixed number of ticks. Given a
   packet, a link hands over all its new messages, and acknowledges them at its next tick.
 - All that an honest node says is queued for every peer, and a node hears all that its links hand
   over from honest peers.
-- So the honest nodes have all finished, unless a link between two of them has a message to resend.
-- Nobody poses as an honest node: what's delivered in its name, it really said.
+- Once all that the honest nodes have said has reached every honest node, they have all finished. So
+  none is unfinished unless a link between two of them has a message to resend.
+- A run ends with an honest node unfinished only on the deadline's tick, and never goes past that.
+- When the nodes agree, every `:crash` node has crashed, at an earlier tick.
 
-**The command, for a single run** (src/main.stet, src/simulation.stet, src/report.stet)
-- The run that's reported uses the readings, faults, tolerance, span, loss, repeats and delay that
-  were read from the command line.
-- A run ends with an honest node unfinished only at the deadline, and never goes past that.
-- A run's verdict is "Agreed", and its exit code 0, just when every honest node has finished.
-  Otherwise they're "Do not dose" and 1.
-- The agreed range runs from the lowest honest final value to the highest. It lies within the honest
-  readings, and is no wider than the tolerance.
-- When a run agrees, every `:crash` node has crashed, at a tick before the run's last. That holds of
-  each sample in a log too.
-- A round's range, for the first table, runs from the lowest honest value to the highest, and leaves
-  out no honest node.
+**The command** (src/main.stet, src/admission.stet, src/report.stet, src/drift.stet)
+- What's reported was run with the readings and faults that were read, and with the tolerance, step,
+  span, loss, repeats, delay and deadline that were read from the command line.
+- No cluster has more than 100 nodes. One within that limit is refused just when a third or more of
+  its nodes are faulty, or its honest readings differ by more than the span. In a log, such a sample
+  takes no ticks.
+- A single run's verdict is "Agreed", and its exit code 0, just when every honest node has finished.
+  Otherwise they're "Do not dose" and 1. A log's exit code is 0 if every sample agreed, and
+  otherwise 1.
+- A round's range, for a single run's first table, runs from the lowest honest value to the highest,
+  and leaves out no honest node.
+- Each spell that `--drift` finds has three or more samples, counts them rightly, and has its node
+  off in every one. That leaves out any that missed the deadline.
 - The program's own code never indexes out of range, overflows a reading or breaks a precondition.
   That leaves out its libraries, running out of memory, and a count of ticks, packets, messages,
   rounds or samples that passes 2^53.
 
-**A log** (src/simulation.stet, src/log_run.stet, src/drift.stet, src/main.stet)
-- Nothing sent during one sample counts in another, even if a liar sent it. A stale packet changes
-  nothing but the count of stale packets.
-- What's proved above of the nodes and of retransmission holds in each sample.
-- A sample's agreed range lies within its own honest readings, and is no wider than the tolerance.
-- A sample is skipped, and takes no ticks, if a third or more of its nodes are faulty, or its honest
-  readings are wider than the span. Any other agrees in time, or stops on its deadline's tick.
-- The log is run with the tolerance, span, loss, repeats, delay and deadline that were read from the
-  command line. The exit code is 0 if every sample agreed, and otherwise 1.
-- Each spell that `--drift` finds, for a `Check` line, has three or more samples, counts them
-  rightly, and has its node off in every one. That leaves out any that missed the deadline.
+## What's only tested
+`stet test --scripts` runs the tests. Each module's are beside it, the whole command's are in
+src/main.tests and src/end_to_end/, and the scripts in test/ run the built program on large inputs.
 
-**A step** (src/step.stet, src/cluster.stet, src/simulation.stet, src/main.stet)
-- The agreed range still lies within the honest readings, and is no wider than the tolerance, in a
-  single run and in a log. Neither of its ends has moved by more than half a step or the tolerance,
-  whichever is larger.
-
-The rest is proved for a single run, with the step that was read from the command line:
-- The final values are within the honest readings, and within the tolerance of each other, even if
-  the deadline came first. None has moved by more than half a step or the tolerance, whichever is
-  larger. One that was already a multiple stays as it is, and so do all of them if there's no step.
-- In a run that agrees, every honest node ends on a multiple if there's any way to do that within
-  those limits. Otherwise no value is rounded. None moves by as much as a step.
-- In a run that agrees, every honest node takes its nearest multiple, or the lower of two, provided
-  that leaves all of them within the honest readings and the tolerance.
-
-## Where the proofs stop
-It isn't proved that a run ends. The proofs show that a link wastes no packet that it's given, and
-that the nodes have finished once there's nothing left to resend. That the simulation ticks every
-link, and gives enough of its packets to the other end, is only tested, with up to 100 nodes, and in
+**It isn't proved that a run ends.** The proofs under "Finishing" need the simulation to tick every
+link, and to give enough of its packets to the other end. That's tested with up to 100 nodes, and in
 a small cluster with up to 99 packets in 100 lost.
 
-These are only tested too:
-- that the network loses, repeats and delays packets as much as it's set to, and that the seed
-  decides the run
-- the liars' tactics, that their lies reach the honest nodes, that a `:crash` node gets to speak
-  first, and that a crashed node falls silent
-- reading the options, the readings and the log from text, refusing a damaged log, the defaults, and
-  that a valid command is accepted
-- that a log's first sample runs as it would alone, and that packets stay in flight from one sample
-  to the next
-- that a sample's row has the verdict, agreed range, ticks and stale packets of its run, and that
-  `--step` rounds a log's samples as it does a single run
-- that every spell is found, whole and in order, by the `--drift` that was given, and that `--drift`
-  changes nothing else
-- that `--step` changes no `Check` line and no count of rounds, ticks or packets, and which end
-  gives way if the nearest multiples are too far apart
-- that with `--step` a node which finished before a missed deadline shows the value that it would
-  with no deadline, and that the copy of the run which finds that value ends
-- that a late sample costs no more than an early one, in logs of up to 300,000
-- the report's text: that the verdict's line gives the agreed range, the tables, the finishing and
-  crash times, the `Check` lines, how numbers are written, and printing it
+**Less is proved of a log's rows than of its samples.** A row's agreed range is proved to keep the
+limits above on where it lies, how wide it is and how far a step moves its ends. It's only tested
+that the row has the very verdict, agreed range, ticks and stale packets of its sample's run, and so
+that it's rounded as a single run is.
+
+The tests alone also cover these:
+- **Input.** The options, their defaults, the readings and the log are read rightly from text. A
+  valid command is accepted, and a damaged log is refused.
+- **The network.** It loses, repeats and delays packets as much as it's set to, and the seed decides
+  the run.
+- **Faults.** Each liar follows its tactics, and its lies reach the honest nodes. A `:crash` node
+  gets to speak first, and then falls silent.
+- **Logs.** The first sample runs as it would alone, and packets stay in flight from one sample to
+  the next. A late sample costs no more than an early one, in logs of up to 300,000.
+- **Drift.** Every spell is found, whole and in order, by the `--drift` that was given, and
+  `--drift` changes nothing else.
+- **The step.** It changes no `Check` line, and no count of rounds, ticks or packets. If the nearest
+  multiples are too far apart, the end that NOTES.md names gives way. A node that finished before a
+  missed deadline shows the value that it would with no deadline, and the copy of the run that finds
+  that value ends.
+- **The report.** The verdict's line gives the agreed range, and the tables, the finishing and crash
+  times, the `Check` lines and the numbers are written and printed rightly.
