@@ -75,7 +75,6 @@ pub fn final_values(simulation: Simulation) -> List<Reading?> {
   // of the run shows where they will. It does end, since packets got through to the first node.
   var rest = copy simulation
   rest.run(deadline: none)
-  proof nodes_match_stations(rest)
   finals = rest.cluster.final_values()
   List.filled_by(finals.size, id => if unrounded[id] is none { none } else { finals[id] })
 }

@@ -42,17 +42,19 @@ proof fn finishing_takes_a_peer(cluster: Cluster, id: NodeId) {
   }
 }
 
-// With fewer than four nodes none is faulty, so there's nobody to crash.
 pub proof fn crashes_come_first(simulation: Simulation) {
   claim if simulation.all_honest_finished() { simulation.all_crashed_by(simulation.now - 1) }
 
   if not simulation.all_honest_finished() { return }
   Simulation { cluster, stations, .. } = simulation
   if cluster.plan.size < 4 {
+    // None is faulty, so there's nobody to crash.
     prove every id, station in stations { not cluster.faulty[id] and station.is_honest() }
   } else if cluster.faulty.find_where(is_faulty => not is_faulty) is some(id) {
     prove stations[id].hears_only_its_links(cluster)
     finishing_takes_a_peer(cluster, id)
+
+    // The simulation only lets a last estimate arrive after the last crash.
     prove not simulation.no_last_estimate_has_arrived()
   }
 }

@@ -13,8 +13,6 @@ proof fn nodes_match_stations(simulation: Simulation) {
 proof fn some_node_has_a_final(simulation: Simulation, finals: [Reading?]) {
   require simulation.cluster.is_finished(), finals == simulation.cluster.final_values()
   claim any final in finals { final is not none }
-
-  prove any id, is_faulty in simulation.cluster.faulty { not is_faulty and finals[id] is not none }
 }
 
 // Each end of the range is an honest node's final value. Every node's move was small, so the lowest

@@ -9,8 +9,6 @@ spec fn is_middle(range: Range, readings: [Reading]) -> Bool {
     and 2 * readings.count(value => value >= range.high) >= readings.size
 }
 
-// Most readings are at or below the middle's high end, and at most half are below it. So a value is
-// far above most of them just if it's far above that end. The low end is the mirror image.
 proof fn far_from_middle_stands_apart(readings: [Reading], baseline: Range?, drift: Drift) {
   claim if baseline is some(middle) and is_middle(middle, readings) {
     every value: Reading {
@@ -26,12 +24,16 @@ proof fn far_from_middle_stands_apart(readings: [Reading], baseline: Range?, dri
     } by {
       spec below = readings.count(other => value - other > drift)
       spec above = readings.count(other => other - value > drift)
+
+      // Most readings are at or below the middle's high end, and at most half are below it. So a
+      // value is far above most of them just if it's far above that end.
       prove if value - middle.high > drift {
         below >= readings.count(other => other <= middle.high)
       } else {
         below <= readings.count(other => other < middle.high)
       }
 
+      // The low end is the mirror image.
       prove if middle.low - value > drift {
         above >= readings.count(other => other >= middle.low)
       } else {
