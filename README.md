@@ -181,13 +181,13 @@ or without `--step`, unless it says otherwise.
 - Without `--step`, a node never changes its final value.
 
 **Rounding to a step** (src/step.stet, src/cluster.stet, src/verdict.stet)
-- No final value, and neither end of the agreed range, moves by more than half a step or the
-  tolerance, whichever is larger. A value that's already a multiple stays as it is, and so does
-  every value if there's no step.
-- When the nodes agree, every honest one ends on a multiple if there's any way to do that within the
-  limits above. Otherwise no value is rounded. None moves by as much as a step.
-- When the nodes agree, every honest one takes its nearest multiple, or the lower of two, unless
-  that would take one outside the honest range, or part two by more than the tolerance.
+- Neither end of the agreed range moves by more than half a step or the tolerance, whichever is
+  larger. In a single run, nor does any node's final value. One that's already a multiple stays as
+  it is, and so do all of them if there's no step.
+- In a single run that agrees, every honest node ends on a multiple if there's any way to do that
+  within the limits above. Otherwise no value is rounded. None moves by as much as a step.
+- In such a run, every honest node takes its nearest multiple, or the lower of two, unless that
+  would take one outside the honest range, or part two by more than the tolerance.
 
 **Whose voice counts** (src/node.stet, src/simulation.stet)
 - A message counts only as its sender's voice, in its own round and on its own topic. A repeat, or a
@@ -209,8 +209,8 @@ or without `--step`, unless it says otherwise.
 - When the nodes agree, every `:crash` node has crashed, at an earlier tick.
 
 **The command** (src/main.stet, src/admission.stet, src/report.stet, src/drift.stet)
-- What's reported was run with the readings and faults that were read, and with the tolerance, step,
-  span, loss, repeats, delay and deadline that were read from the command line.
+- What's reported was run with the tolerance, span, loss, repeats, delay and deadline that were read
+  from the command line. A single run also has the readings, faults and step that were read.
 - No cluster has more than 100 nodes. One within that limit is refused just when a third or more of
   its nodes are faulty, or its honest readings differ by more than the span. In a log, such a sample
   takes no ticks.
